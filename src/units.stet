@@ -1,0 +1,10 @@
+// The quantities that people write. All of them are exact decimals.
+
+pub type Feet = Decimal(2)
+pub type Amps = Decimal(3)
+pub type OhmsPerKft = Decimal(6)  // Ohms for 1,000 feet of one conductor.
+
+pub type Length = Feet where it >= 0
+pub type Load = Amps where it >= 0
+pub type Ampacity = Amps where it > 0
+pub type Resistance = OhmsPerKft where it > 0
