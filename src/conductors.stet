@@ -1,6 +1,6 @@
 // Conductor sizes and materials, and the estimator's table of them.
 import csv
-import ./units { Ampacity, Amps, OhmsPerKft, Resistance }
+import ./units { Ampacity, Amps, Milliamps, OhmsPerKft, Resistance }
 
 pub type Material = copper | aluminum
 
@@ -63,6 +63,44 @@ pub fn find(conductors: [Conductor], gauge: Gauge, material: Material) -> Conduc
   }
 
   conductors.first_where(each => each.gauge == gauge and each.material == material)
+}
+
+pub fn Conductor.carries(self, current: Milliamps) -> Bool {
+  claim result == (current <= @ampacity.units)
+
+  current <= @ampacity.units
+}
+
+// Returns the thinnest conductor of this material that carries the current, or none if none does.
+pub fn smallest_for(conductors: [Conductor], material: Material, current: Milliamps) -> Conductor? {
+  claim (result is none)
+    == every each in conductors { each.material != material or each.ampacity.units < current }
+  claim if result is some(chosen) {
+    conductors.has(chosen) and chosen.material == material and chosen.ampacity.units >= current
+  }
+
+  claim if result is some(chosen) {
+    every each in conductors {
+      if each.material == material and is_thinner(each.gauge, chosen.gauge) {
+        each.ampacity.units < current
+      }
+    }
+  }
+
+  conductors
+    .filter(each => each.material == material and each.carries(current))
+    .min_by(each => each.gauge.rank())
+}
+
+// The trade's order of sizes: 14, 12 … 1, then 1/0 … 4/0, then 250 kcmil and up.
+spec fn is_thinner(a: Gauge, b: Gauge) -> Bool {
+  match (a, b) {
+    (:awg(x), :awg(y)) => x > y
+    (:aught(x), :aught(y)) => x < y
+    (:kcmil(x), :kcmil(y)) => x < y
+    (:awg(_), _) | (_, :kcmil(_)) => true
+    else => false
+  }
 }
 
 pub data TableError { line: Int, reason: Text }

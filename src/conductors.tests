@@ -48,3 +48,16 @@ test "a table needs its columns and a row" {
 
   expect parse_table(each("", header)) fails TableError { line: 1, .. }
 }
+
+test "the smallest conductor is found in an unsorted table" {
+  conductors = parse_table(
+    "{header}1/0,cu,0.122,150\n12,cu,1.93,20\n12,al,3.18,15\n14,cu,3.07,15\n2,cu,0.194,115\n"
+  )
+  expect smallest_for(conductors, :copper, each(0, 15_000))?.gauge == :awg(14)
+  expect smallest_for(conductors, :copper, 15_001)?.gauge == :awg(12)
+  expect smallest_for(conductors, :copper, 20_001)?.gauge == :awg(2)
+  expect smallest_for(conductors, :copper, 150_000)?.gauge == :aught(1)
+  expect smallest_for(conductors, :copper, 150_001) is none
+  expect smallest_for(conductors, :aluminum, 1000)?.gauge == :awg(12)
+  expect smallest_for(conductors, :aluminum, 15_001) is none
+}

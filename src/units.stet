@@ -8,3 +8,6 @@ pub type Length = Feet where it >= 0
 pub type Load = Amps where it >= 0
 pub type Ampacity = Amps where it > 0
 pub type Resistance = OhmsPerKft where it > 0
+
+// A sum of loads, which may be too large for an Amps.
+pub type Milliamps = i128
