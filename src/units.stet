@@ -3,6 +3,8 @@
 pub type Feet = Decimal(2)
 pub type Amps = Decimal(3)
 pub type OhmsPerKft = Decimal(6)  // Ohms for 1,000 feet of one conductor.
+pub type Volts = Decimal(2)
+pub type Percent = Decimal(2)
 
 pub type Length = Feet where it >= 0
 pub type Load = Amps where it >= 0

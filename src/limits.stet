@@ -1,0 +1,40 @@
+// The allowed drop, and how a drop compares with it.
+import big
+import ./drops { Drop }
+import ./units { Percent, Volts }
+
+pub type NominalVoltage = Volts where it > 0, "must be above 0"
+pub type AllowedPercent = Percent where 0 < it <= 100, "must be above 0, and at most 100"
+pub data Limit { voltage: NominalVoltage, percent: AllowedPercent }
+
+const drop_per_volt = 100_000_000_000_000
+
+// Whether drop / voltage > percent / 100, with each side's fractions multiplied out.
+pub spec fn exceeds(drop: Int, limit: Limit) -> Bool {
+  drop * 100 * 100 * 100 > limit.percent.units * limit.voltage.units * drop_per_volt
+}
+
+pub fn Limit.is_exceeded_by(self, drop: Drop) -> Bool {
+  claim result == exceeds(drop.value(), self)
+
+  drop.compare(@hundredth_of_a_percent().mul_int(@percent.units)) > 0
+}
+
+// Returns the drop in hundredths of a percent of the nominal voltage, rounded up.
+pub fn Limit.percent_hundredths(self, drop: Drop) -> big.Integer {
+  // Rounding never makes a bad point look good, or a good one look bad.
+  claim (result.value() > @percent.units) == exceeds(drop.value(), self)
+
+  divide_up(drop, @hundredth_of_a_percent())
+}
+
+// Returns the drop in hundredths of a volt, rounded up.
+pub fn volt_hundredths(drop: Drop) -> big.Integer {
+  divide_up(drop, Drop.from_int(drop_per_volt / 100))
+}
+
+fn Limit.hundredth_of_a_percent(self) -> Drop { Drop.from_int(@voltage.units).mul_int(100_000_000) }
+
+fn divide_up(drop: Drop, step: Drop) -> big.Integer {
+  drop.div_rounded(step, :ceiling) else panic("a step is above 0")
+}
