@@ -1,0 +1,48 @@
+const copper_12 = Conductor { gauge: :awg(12), material: :copper, resistance: 1.93, ampacity: 20 }
+
+fn parse(text: Str) -> Run { parse_run(text, [copper_12]) }
+
+test "a run can be written in several ways" {
+  length = each("50 ft", "50ft.", "50.00 Feet", "50'", "50’")
+  load = each("6.5 A", "6.5a", "6.500 amps")
+  expect parse("{length}, #12,{each("Cu", " copper ")}, {load}")
+    == Run { length: 50, conductor: copper_12, load: 6.5 }
+}
+
+test "a run may name what it feeds" {
+  expect parse("50 ft, 12, cu, 6 A, 8 ft strip lights").name == "8 ft strip lights"
+}
+
+test "any length and load read back exactly" (length: Length, load: Load) {
+  expect parse("{length} ft, 12, cu, {load} A") == Run { length, conductor: copper_12, load }
+}
+
+test "a length is never guessed" {
+  length = each("50", "15 m", "-5 ft", "ft", "5O ft", "1e3 ft", "1.005 ft", "50' 6\"", "1,200 ft")
+  expect parse("{length}, 12, cu, 6 A") fails :bad_length
+  expect parse("99999999999999999999 ft, 12, cu, 6 A") fails :bad_length
+}
+
+test "a load is never guessed" {
+  expect parse(
+    "50 ft, 12, cu, {each("", "6", "720 W", "720 VA", "-6 A", "6 mA", "6,5 A")}"
+  ) fails :bad_load
+  expect parse("50 ft, 12, cu, 6 A, 4 A") fails :second_load
+}
+
+test "the conductor has to be in the table" {
+  expect parse("50 ft, 12/2, cu, 6 A") fails :bad_size
+  expect parse("50 ft, 12, tin, 6 A") fails :bad_material
+  expect parse("50 ft, {each("10, cu", "12, al")}, 6 A") fails :not_in_table
+}
+
+test "half a run, or two on a line, is refused" {
+  expect parse(
+    each("", "50 ft, 12, cu", "50 ft, 12, cu, 6 A, hall Run: 9 ft, 12, cu, 1 A")
+  ) fails :wrong_fields
+}
+
+test "a run without its label is noticed, and small talk isn't" {
+  expect may_be_run(each("Rn: 50, 12, cu, 6", "plus 40FT more", "then 50’ on", "it's all 14 AWG"))
+  expect not may_be_run(each("", "Thanks, Al", "Suite 12A, 555-0100", "At 9 a.m., Bo wrote:", "7é"))
+}
