@@ -1,0 +1,107 @@
+// Finds a circuit's details in the text of an email, among the greetings and the quoted replies.
+import unicode
+import ./conductors { Conductor }
+import ./drops { Run }
+import ./run_lines { may_be_run, parse_run }
+
+pub data CircuitName { panel: Text, circuit: Text }
+pub data Circuit { name: CircuitName, runs: List<Run> }
+
+// Why an email can't be read. `line` is none if the trouble isn't on any one line.
+pub data Problem { reason: Text, line: Text? = none }
+
+// A line that isn't blank, with its spaces tidied.
+pub data Line { text: Text, kind: Kind }
+pub type Kind = panel(Text) | circuit(Text) | run(Text) | quoted | prose
+
+fn Line.is_detail(self) -> Bool { @kind is :panel(_) | :circuit(_) | :run(_) }
+fn Line.problem(self, reason: Str) -> Problem { Problem { reason, line: @text } }
+
+// Returns the lines of an email's text, leaving out any earlier email that Outlook put below it.
+pub fn lines_of(text: Str) -> List<Line> {
+  var lines = List<Line>()
+  for raw in text.trim_prefix("\u{feff}").lines() {
+    tidy = unicode.words(raw).join(" ")
+    if tidy.is_empty() { continue }
+
+    // Outlook doesn't mark what it quotes with >, but begins it with these two lines.
+    if tidy.starts_with("Sent:") and lines.last() is some(last) and last.text.starts_with("From:") {
+      _ = lines.pop()
+      break
+    }
+
+    lines.push(Line { text: tidy, kind: kind_of(tidy) })
+  }
+
+  lines
+}
+
+fn kind_of(line: Str) -> Kind {
+  if line.starts_with(">") { return :quoted }
+  (label, some(value)) = line.cut(':') else return :prose
+  match label.trim().lower_ascii() {
+    "panel" => :panel(value.trim())
+    "circuit" => :circuit(value.trim())
+    "run" => :run(value.trim())
+    else => :prose
+  }
+}
+
+// Reads one Panel line, one Circuit line and the Run lines after them. It fails with the first line
+// that's wrong. Other text may come before and after, unless it might be a run.
+pub fn parse_circuit(lines: [Line], known: [Conductor]) -> Circuit fails Problem {
+  // No Run line is skipped.
+  claim if succeeds {
+    result.runs.size == lines.count(line => line.kind is :run(_))
+  }
+
+  claim if succeeds { result.runs.size > 0 }
+
+  no_details = "there are no Panel:, Circuit: or Run: lines"
+  first = lines.find_where(line => line.is_detail())
+    else fail Problem { reason: no_details, line: lines.first()?.text }
+  last = lines.find_last_where(line => line.is_detail()) else panic("there's a first")
+
+  var panel: Text? = none, circuit: Text? = none, runs = List<Run>()
+  for at, line in lines {
+    match line.kind {
+      :panel(name) => panel = read_name(line, name, earlier: panel)
+      :circuit(name) => circuit = read_name(line, name, earlier: circuit)
+      :run(fields) => {
+        if panel is none { fail line.problem("a Panel: line must come before the runs") }
+        if circuit is none {
+          fail line.problem("a Circuit: line must come before the runs")
+        }
+
+        runs.push(parse_run(fields, known) catch e { fail line.problem(e.message) })
+      }
+      :quoted | :prose if first < at < last => {
+        fail line.problem("this is among the details, but isn't a Panel:, Circuit: or Run: line")
+      }
+      :prose if may_be_run(line.text) => {
+        fail line.problem("this may be a run, but doesn't begin with Run:")
+      }
+      :quoted | :prose => {}
+    }
+  }
+
+  if runs.is_empty() { fail lines[last].problem("no Run: line follows") }
+  Circuit { name: circuit_named_in(lines) else panic("both names come before a run"), runs }
+}
+
+fn read_name(line: Line, name: Str, earlier: Text?) -> Text {
+  if earlier is not none {
+    fail line.problem("an email gives one panel and one circuit")
+  }
+
+  if name.is_empty() { fail line.problem("the name is missing") }
+  if may_be_run(name) { fail line.problem("a run needs a line of its own") }
+  name
+}
+
+// Returns the circuit that an email is about, even if the rest of it can't be read.
+pub fn circuit_named_in(lines: [Line]) -> CircuitName? {
+  panels = lines.filter_map(line => if line.kind is :panel(name) { name } else { none })
+  circuits = lines.filter_map(line => if line.kind is :circuit(name) { name } else { none })
+  CircuitName { panel: try panels.first(), circuit: try circuits.first() }
+}

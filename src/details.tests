@@ -1,0 +1,77 @@
+const copper_12 = Conductor { gauge: :awg(12), material: :copper, resistance: 1.93, ampacity: 20 }
+const names = "Panel: LP-1\nCircuit: 12\n"
+const run_line = "Run: 50 ft, 12, cu, 6 A\n"
+
+fn parse(text: Str) -> Circuit { parse_circuit(lines_of(text), [copper_12]) }
+
+fn circuit_with(run_count: Size) -> Circuit {
+  Circuit {
+    name: CircuitName { panel: "LP-1", circuit: "12" },
+    runs: List.filled(run_count, Run { length: 50, conductor: copper_12, load: 6 }),
+  }
+}
+
+fn refused_line(text: Str) -> Text? {
+  _ = parse(text) catch problem { return problem.line }
+  panic("the text was accepted")
+}
+
+test "the details are found between a greeting and a signature" {
+  expect parse("Hi Pat,\n\n{names}{run_line}\n{run_line}Thanks, Al\n-- \nPhone: 555-0100\n")
+    == circuit_with(2)
+}
+
+test "case, line endings and odd spaces don't matter" {
+  expect parse("\u{feff}CIRCUIT:12\r\n panel :\u{a0}LP-1 \r\n\trun: 50\u{a0}ft,  12, cu, 6 A")
+    == circuit_with(1)
+}
+
+test "the email that a reply quotes is left out" {
+  quote = each(
+    "On Monday, Al wrote:\n> Panel: LP-1\n> Circuit: 12\n> {run_line}",
+    "-----Original Message-----\nFrom: Al\nSent: Monday\n\n{names}{run_line}{run_line}",
+  )
+  expect parse("{names}{run_line}\n{quote}") == circuit_with(1)
+}
+
+test "a signature's dashes don't hide the runs below them" {
+  expect refused_line("{names}{run_line}-- \n{run_line}") == "--"
+}
+
+test "the first bad run is the line that's reported" {
+  expect refused_line("{names}{run_line}Run: 50, 12, cu, 6 A\nRun: ?\n") == "Run: 50, 12, cu, 6 A"
+}
+
+test "nothing else may come between the details" {
+  stray = each("then on to the closet", "> Run: 9 ft, 12, cu, 1 A", "From: the J-box")
+  expect refused_line("{names}{run_line}{stray}\n{run_line}") == stray
+}
+
+test "a mistyped run is refused wherever it is" {
+  typo = each("Rn: 9 ft, 12, cu, 1 A", "Run 9 ft 12 cu 1 A", "PS add 40 ft to the last one")
+  expect refused_line("{names}{run_line}\nThanks\n{typo}") == typo
+  expect refused_line("{typo}\n{names}{run_line}") == typo
+}
+
+test "a run that's joined to a name isn't lost" {
+  joined = "Circuit: 12 Run: 9 ft, 12, cu, 1 A"
+  expect refused_line("Panel: LP-1\n{joined}\n{run_line}") == joined
+}
+
+test "an email needs one panel, one circuit and a run" {
+  expect refused_line("") is none
+  expect refused_line("Lunch?\nAl") == "Lunch?"
+  expect refused_line(names) == "Circuit: 12"
+  expect refused_line("{each("Panel: LP-1", "Circuit: 12")}\n{run_line}") == run_line.trim()
+  expect refused_line("Panel:\nCircuit: 12\n{run_line}") == "Panel:"
+  expect refused_line("{names}{run_line}Circuit: 14\n{run_line}") == "Circuit: 14"
+  expect refused_line("{names}{run_line}Panel: LP-2\n{run_line}") == "Panel: LP-2"
+}
+
+// The blank line and the signature put the last run outside the details if its label is damaged.
+test "no one mistyped character makes a run disappear" {
+  var text = copy "{names}{run_line}{run_line}\nAl".bytes
+  text[each(0..text.size)] = each(' ', '\n', ',', ':', 'x', '0')
+  circuit = parse(text.utf8_lossy()) catch _ { return }
+  expect circuit.runs.size == 2
+}
