@@ -1,0 +1,84 @@
+// Reads the emails of a mailbox file: who sent each one, when, and what circuit it gives.
+import system
+import zone
+import extra/mbox
+import extra/mime
+import ./conductors { Conductor }
+import ./details { Circuit, CircuitName, Line, Problem }
+
+pub data Email { sender: Text, reading: Reading }
+
+// What's known of an unreadable email tells whether it was meant to correct another.
+pub type Reading =
+  | readable(sent: Moment, circuit: Circuit)
+  | unreadable(sent: Moment?, about: CircuitName?, problem: Problem)
+
+pub fn Email.sent(self) -> Moment? {
+  match @reading {
+    :readable(sent, _) => sent
+    :unreadable(sent, _, _) => sent
+  }
+}
+
+// Returns one Email for each message, in the file's order. `source` gives the file in chunks.
+pub fn read_mailbox<E>(
+  known: [Conductor],
+  source: fn() -> List<u8>? fails E | mbox.FormatError | mbox.TooLargeError,
+) -> List<Email> {
+  var reader = mbox.Reader.new(), emails = List<Email>()
+  reader.max_message_bytes = system.no_limit  // One email full of photos mustn't stop the rest.
+  while reader.next(source) is some(message) { emails.push(read_email(message, known)) }
+  emails
+}
+
+fn read_email(message: mbox.Message, known: [Conductor]) -> Email {
+  (root, damage) = mime.parse(message.bytes, mime.Limits {})
+  parts = root.body_parts("text/plain")
+  lines = details.lines_of(parts.filter(is_plain).map(part => part.text_lossy()).join("\n"))
+  sent = sent_at(root.headers, message)
+  reading: Reading = {
+    require_whole_text(parts, damage)
+    circuit = details.parse_circuit(lines, known)
+    :readable(sent else fail date_problem(root.headers), circuit)
+  } catch problem {
+    :unreadable(sent, details.circuit_named_in(lines), problem)
+  }
+
+  Email { sender: sender_of(root.headers, message), reading }
+}
+
+fn is_plain(part: mime.Part) -> Bool { part.headers.content_type() == "text/plain" }
+
+// Fails if some of the email's text may be missing, since a run could be missing with it.
+fn require_whole_text(parts: [mime.Part], damage: [mime.RecoverableError]) fails Problem {
+  if damage.first() is some(first) { fail Problem { reason: "{first}" } }
+  for part in parts {
+    if not is_plain(part) {
+      fail Problem { reason: "it has HTML with no plain text version" }
+    }
+
+    _ = part.decoded_body_strict() catch e { fail Problem { reason: e.message } }
+  }
+}
+
+fn sender_of(headers: mime.Headers, message: mbox.Message) -> Text {
+  senders = mime.parse_mailboxes_lossy(headers.get("from") else [])
+  if senders.first() is some(first) and not first.address.is_empty() { return first.address }
+  headers.get_text("from") else message.sender
+}
+
+// The mailbox's own date may be when the email was saved, so it's only for one that has no Date.
+fn sent_at(headers: mime.Headers, message: mbox.Message) -> Moment? {
+  date = headers.get_text("date") else return message.received_at
+  parsed = try zone.parse_email_date(date)
+  if parsed.moment() is some(moment) { return moment }
+  :unique(in_utc) = parsed.moment_in(zone.Zone.new_utc()) else panic("UTC's clocks never change")
+  in_utc
+}
+
+fn date_problem(headers: mime.Headers) -> Problem {
+  Problem {
+    reason: "it needs a date, to tell which email is the latest",
+    line: headers.get_text("date").map(date => "Date: {date}"),
+  }
+}

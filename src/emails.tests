@@ -1,0 +1,94 @@
+import codec
+import time
+
+const copper_12 = Conductor { gauge: :awg(12), material: :copper, resistance: 1.93, ampacity: 20 }
+const separator = "From envelope@example.com Wed Jan  6 08:00:00 2027\n"
+const usual_header = "From: Al Ruiz <al@example.com>\nDate: Mon, 4 Jan 2027 10:00:00 -0500\n"
+const body = "Panel: LP-1\nCircuit: 12\nRun: 50 ft, 12, cu, 6 A\n"
+const multipart = "Content-Type: multipart/alternative; boundary=b\n\n"
+
+// Gives the file a few bytes at a time.
+fn read_all(file: [u8]) -> List<Email> {
+  var rest = file.chunks(7)
+  read_mailbox([copper_12], () => copy try rest.next())
+}
+
+fn read_one(message: [u8]) -> Email {
+  [email] = read_all(concat([separator, message])) else panic("there should be one email")
+  email
+}
+
+fn at(timestamp: Str) -> Moment { time.parse(timestamp) else panic("that's a timestamp") }
+
+fn problem_of(email: Email) -> Problem? {
+  if email.reading is :unreadable(_, _, problem) { problem } else { none }
+}
+
+test "each message gives one email, in order" {
+  emails = read_all("{separator}{usual_header}\n{body}\n{separator}\n{separator}From: bo@x\n\nHi\n")
+  expect emails.map(email => email.sender) == ["al@example.com", "envelope@example.com", "bo@x"]
+  expect emails.map(email => email.reading is :readable(_, _)) == [true, false, false]
+  expect read_all("").is_empty()
+  expect read_all(body) fails mbox.FormatError {}
+}
+
+test "the text is found however it's wrapped" {
+  wrapped = each(
+    "\n{body}".replace("\n", "\r\n"),
+    "Content-Transfer-Encoding: base64\n\n{codec.base64(body)}\n",
+    "Content-Transfer-Encoding: quoted-printable\nContent-Type: text/plain; charset=iso-8859-1\n\n"
+      + body.replace("50 ft", "5=\n0=A0ft"),
+    "{multipart}--b\n\n{body}--b\nContent-Type: text/html\n\n<p>Run: 9 ft</p>\n--b--\n",
+  )
+  expect read_one("{usual_header}{wrapped}") == read_one("{usual_header}\n{body}")
+}
+
+test "runs on both sides of a photo are all read" {
+  email = read_one(
+    "{usual_header}Content-Type: multipart/mixed; boundary=b\n\n--b\n\n{body.trim()}\n"
+      + "--b\nContent-Type: image/png\n\nPNG\n--b\n\nRun: 9 ft, 12, cu, 1 A\n--b--\n"
+  )
+  expect email.reading is :readable(_, circuit) and circuit.runs.size == 2
+}
+
+test "an email that may have lost some of its text is unreadable" {
+  wrapped = each(
+    "{multipart}--b\n\n{body}",
+    "Content-Transfer-Encoding: base64\n\n{codec.base64(body)}\n!!A\n",
+    "Content-Transfer-Encoding: rot13\n\n{body}",
+    "Content-Type: text/html\n\n{body}",
+    "Content-Type: multipart/mixed; boundary=b\n\n--b\n\n{body}"
+      + "--b\nContent-Type: text/html\n\n<p>Run: 9 ft, 12, cu, 1 A</p>\n--b--\n",
+  )
+  expect problem_of(read_one("{usual_header}{wrapped}")) is some(problem) and problem.line is none
+}
+
+test "an unreadable email keeps its date and its circuit" {
+  expect read_one("{usual_header}\n{body}Run: ?\n").reading is :unreadable(sent, about, problem)
+    and sent == at("2027-01-04T15:00:00Z")
+    and about == CircuitName { panel: "LP-1", circuit: "12" }
+    and problem.line == "Run: ?"
+}
+
+test "the date is the sender's, or else the mailbox's" {
+  expect read_one("{usual_header}\n{body}").sent() == at("2027-01-04T15:00:00Z")
+  expect read_one("Date: 4 Jan 2027 10:00\n\n{body}").sent() == at("2027-01-04T10:00:00Z")
+  expect read_one("From: al@x\n\n{body}").sent() == at("2027-01-06T08:00:00Z")
+}
+
+test "an email that can't be dated is unreadable" {
+  expect problem_of(read_one("Date: soon\n\n{body}"))?.line == "Date: soon"
+  expect problem_of(read_all("From al@x\nFrom: al@x\n\n{body}")[0]) is not none
+}
+
+test "a sender whose address is malformed is shown as written" {
+  expect read_one("From: Al <al@x\n\n{body}").sender == "Al <al@x"
+}
+
+test "damage never loses an email or stops the reading" (position: u16, new_byte: u8?) {
+  var message = copy "{usual_header}{multipart}--b\n\n{body}--b--\n".bytes
+  index = Int(position) % message.size
+  if new_byte is some(byte) { message[index] = byte } else { message.truncate(index) }
+  emails = read_all(concat([separator, message, "\n\n{separator}{usual_header}\n{body}"]))
+  expect emails.size == 2 and emails[1].reading is :readable(_, _)
+}
