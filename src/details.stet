@@ -7,6 +7,13 @@ import ./run_lines { may_be_run, parse_run }
 pub data CircuitName { panel: Text, circuit: Text }
 pub data Circuit { name: CircuitName, runs: List<Run> }
 
+// Two names are for the same circuit if their keys are equal, which ignores case.
+pub data CircuitKey { panel: Text, circuit: Text }
+
+pub fn CircuitName.key(self) -> CircuitKey {
+  CircuitKey { panel: unicode.name_key(@panel), circuit: unicode.name_key(@circuit) }
+}
+
 // Why an email can't be read. `line` is none if the trouble isn't on any one line.
 pub data Problem { reason: Text, line: Text? = none }
 
