@@ -65,11 +65,7 @@ pub fn find(conductors: [Conductor], gauge: Gauge, material: Material) -> Conduc
   conductors.first_where(each => each.gauge == gauge and each.material == material)
 }
 
-pub fn Conductor.carries(self, current: Milliamps) -> Bool {
-  claim result == (current <= @ampacity.units)
-
-  current <= @ampacity.units
-}
+pub fn Conductor.carries(self, current: Milliamps) -> Bool { current <= @ampacity.units }
 
 // Returns the thinnest conductor of this material that carries the current, or none if none does.
 pub fn smallest_for(conductors: [Conductor], material: Material, current: Milliamps) -> Conductor? {

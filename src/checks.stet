@@ -1,0 +1,58 @@
+// Checks one circuit's runs for voltage drop and conductor size.
+import ./conductors { Conductor }
+import ./drops { Point, Run }
+import ./limits { Limit }
+
+// `smallest` is none if no conductor of the run's material in the table would do.
+pub data Finding { run: Run, point: Point, is_undersized: Bool, smallest: Conductor? }
+
+// There's a finding for each run. `first_over` is the first whose drop exceeds the limit.
+pub data Check { findings: List<Finding>, first_over: Size? }
+
+pub fn Check.needs_fixing(self) -> Bool { @first_over is not none }
+
+pub spec fn is_over_at(runs: [Run], at: Int, limit: Limit) -> Bool {
+  0 <= at < runs.size and limits.exceeds(drops.drop_after(runs, at + 1), limit)
+}
+
+pub fn check(runs: [Run], known: [Conductor], limit: Limit) -> Check {
+  claim result.needs_fixing() == any at in 0..runs.size { is_over_at(runs, at, limit) }
+  claim result.findings.size == runs.size
+  claim every at, finding in result.findings {
+    finding.run == runs[at]
+      and finding.point.current == drops.current_in(runs, at)
+      and finding.point.drop.value() == drops.drop_after(runs, at + 1)
+  }
+
+  // The points over the limit are exactly those from `first_over` on.
+  claim every at in 0..runs.size {
+    is_over_at(runs, at, limit) == (result.first_over is some(first) and first <= at)
+  }
+
+  // A wire that would be overloaded is always flagged, and the one suggested never would be.
+  claim every at, finding in result.findings {
+    finding.is_undersized == (drops.current_in(runs, at) > runs[at].conductor.ampacity.units)
+  }
+
+  claim every at, finding in result.findings {
+    if finding.smallest is some(suggested) {
+      suggested.ampacity.units >= drops.current_in(runs, at)
+        and suggested.material == runs[at].conductor.material
+    }
+  }
+
+  points = drops.points_along(runs)
+  Check {
+    findings: List.filled_by(runs.size, at => finding_for(runs[at], points[at], known)),
+    first_over: points.find_where(point => limit.is_exceeded_by(point.drop)),
+  }
+}
+
+fn finding_for(run: Run, point: Point, known: [Conductor]) -> Finding {
+  Finding {
+    run,
+    point,
+    is_undersized: not run.conductor.carries(point.current),
+    smallest: conductors.smallest_for(known, run.conductor.material, point.current),
+  }
+}
