@@ -1,0 +1,100 @@
+// Puts the rules together: what became of each email, and how each circuit did.
+import unicode
+import ./checks { Check }
+import ./conductors { Conductor }
+import ./details { CircuitKey, CircuitName }
+import ./emails { Email }
+import ./fates { Entry, Fate }
+import ./limits { Limit }
+
+// `email` is the position of the email that was used. `unread_correction` is that of an unreadable
+// one about the same circuit, which may have been meant to replace it.
+pub data Checked { name: CircuitName, email: Size, unread_correction: Size?, check: Check }
+
+// There's a fate for each email. The circuits are in order of panel and circuit.
+pub data Review { fates: List<Fate>, circuits: List<Checked> }
+
+pub fn review(mail: [Email], known: [Conductor], limit: Limit) -> Review {
+  claim result.fates.size == mail.size
+  claim every at, fate in result.fates {
+    (fate is :unreadable) == (mail[at].reading is :unreadable(_, _, _))
+  }
+
+  // The circuits that are checked are exactly those of the emails that are used.
+  claim every at, fate in result.fates {
+    (fate is :used) == any checked in result.circuits { checked.email == at }
+  }
+
+  claim every checked in result.circuits { is_judged_rightly(checked, mail, limit) }
+
+  decided = fates.decide(mail.map(entry_for))
+  unread = latest_unreadable(mail)
+  var circuits = List<Checked>()
+  for at, email in mail {
+    if decided[at] is :used and email.reading is :readable(sent, circuit) {
+      circuits.push(Checked {
+        name: circuit.name,
+        email: at,
+        unread_correction: correction_to(circuit.name, sent, unread),
+        check: checks.check(circuit.runs, known, limit),
+      })
+    }
+  }
+
+  circuits.sort_by(checked => (in_order(checked.name.panel), in_order(checked.name.circuit)))
+  Review { fates: decided, circuits }
+}
+
+// It needs fixing exactly when, by the runs in its email, some point exceeds the limit.
+spec fn is_judged_rightly(checked: Checked, mail: [Email], limit: Limit) -> Bool {
+  checked.email < mail.size
+    and mail[checked.email].reading is :readable(_, circuit)
+    and checked.name == circuit.name
+    and (checked.check.first_over is not none)
+      == any at in 0..circuit.runs.size { checks.is_over_at(circuit.runs, at, limit) }
+}
+
+pub fn Review.circuits_to_fix(self) -> List<Checked> {
+  claim every checked in @circuits { result.has(checked) == checked.check.needs_fixing() }
+  claim every checked in result { @circuits.has(checked) }
+
+  @circuits.filter(checked => checked.check.needs_fixing())
+}
+
+fn entry_for(email: Email) -> Entry? {
+  :readable(sent, circuit) = email.reading else return none
+  Entry { circuit: circuit.name.key(), sent }
+}
+
+// An unreadable email that names its circuit. One with no date may be later than any other.
+data Unread { email: Size, sent: Moment? }
+
+fn Unread.may_follow(self, other: Moment?) -> Bool {
+  sent = @sent else return true
+  other is some(other_sent) and sent >= other_sent
+}
+
+fn latest_unreadable(mail: [Email]) -> Map<CircuitKey, Unread> {
+  var latest = Map<CircuitKey, Unread>()
+  for at, email in mail {
+    :unreadable(sent, some(name), _) = email.reading else continue
+    unread = Unread { email: at, sent }
+    if latest.get(name.key()) is some(best) and not unread.may_follow(best.sent) { continue }
+    latest[name.key()] = unread
+  }
+
+  latest
+}
+
+fn correction_to(name: CircuitName, sent: Moment, unread: Map<CircuitKey, Unread>) -> Size? {
+  latest = try unread.get(name.key())
+  if latest.may_follow(sent) { latest.email } else { none }
+}
+
+// A key that sorts by a name's first number, so that LP-2 comes before LP-10.
+fn in_order(name: Str) -> (Text, Int, Text) {
+  key = unicode.name_key(name)
+  (prefix, rest) = unicode.split_prefix_where(key, c => c is not '0'..='9')
+  (digits, _) = unicode.split_prefix_where(rest, c => c is '0'..='9')
+  (prefix, digits.size, rest)
+}
