@@ -1,0 +1,121 @@
+// Writes a review as text for the estimator. Emails and runs are numbered from 1.
+import big
+import printf
+import time
+import unicode
+import ./checks { Finding }
+import ./details { CircuitName }
+import ./drops { Drop }
+import ./emails { Email }
+import ./limits { Limit }
+import ./reviews { Checked, Review }
+import ./units { Milliamps }
+
+// One long name would otherwise widen every row of its table.
+const max_name_columns = 30
+
+pub fn write(review: Review, mail: [Email], limit: Limit) -> Text {
+  var out = ""
+  add_line(
+    edit out,
+    "Allowed drop: {tidy(limit.percent.text())}% of {tidy(limit.voltage.text())} V",
+  )
+  for checked in review.circuits { add_circuit(edit out, checked, mail, limit) }
+  add_list(edit out, "Circuits to fix", review.circuits_to_fix().map(each => fix_line(each, limit)))
+  out
+}
+
+// Every line goes through here, since emails may hold escapes that would act on the terminal.
+fn add_line(edit out: Text, line: Str) { out.add("{printf.replace_control_chars(line)}\n") }
+
+fn add_list(edit out: Text, title: Str, lines: [Text]) {
+  out.add("\n{title}\n")
+  for line in lines { add_line(edit out, "  {line}") }
+  if lines.is_empty() { out.add("  none\n") }
+}
+
+fn add_circuit(edit out: Text, checked: Checked, mail: [Email], limit: Limit) {
+  verdict = if checked.check.needs_fixing() { "OVER THE LIMIT" } else { "drop within the limit" }
+  out.add("\n")
+  add_line(edit out, "{circuit_text(checked.name)}: {verdict}")
+  add_line(edit out, "  From {email_text(mail, checked.email)}")
+  if checked.unread_correction is some(at) {
+    add_line(edit out, "  May be out of date: {email_text(mail, at)} couldn't be read")
+  }
+
+  var rows: List<List<Text>> = [
+    ["Run", "Feeds", "Length", "Load", "Current", "Conductor", "Smallest", "Drop", "Percent"],
+  ]
+  for at, finding in checked.check.findings { rows.push(row_for(at, finding, limit)) }
+  grid = unicode.format_table(rows, [
+    :right,
+    :left,
+    :right,
+    :right,
+    :right,
+    :left,
+    :left,
+    :right,
+    :right,
+  ])
+  for line in grid.lines() { add_line(edit out, "  {line}") }
+}
+
+fn row_for(at: Size, finding: Finding, limit: Limit) -> List<Text> {
+  run = finding.run
+  var flags = List<Text>()
+  if limit.is_exceeded_by(finding.point.drop) { flags.push("over") }
+  if finding.is_undersized { flags.push("undersized") }
+  [
+    "{at + 1}",
+    unicode.truncate(run.name, max_name_columns),
+    "{tidy(run.length.text())} ft",
+    amps_text(run.load.units),
+    amps_text(finding.point.current),
+    "{run.conductor.gauge} {run.conductor.material.name}",
+    if finding.smallest is some(smallest) { "{smallest.gauge}" } else { "none in table" },
+    volts_text(finding.point.drop),
+    percent_text(finding.point.drop, limit),
+    flags.join(", "),
+  ]
+}
+
+fn fix_line(checked: Checked, limit: Limit) -> Text {
+  first = checked.check.first_over else panic("a circuit to fix has a point over the limit")
+  worst = (checked.check.findings.last() else panic("a circuit has a run")).point.drop
+  "{circuit_text(checked.name)}: over the limit from run {first + 1}, "
+    + "reaching {volts_text(worst)} ({percent_text(worst, limit)})"
+}
+
+fn circuit_text(name: CircuitName) -> Text { "Panel {name.panel}, circuit {name.circuit}" }
+
+fn email_text(mail: [Email], at: Size) -> Text {
+  email = mail[at]
+  sender = if email.sender.is_empty() { "no sender" } else { email.sender }
+  date = if email.sent() is some(sent) { moment_text(sent) } else { "no date" }
+  "email {at + 1} ({sender}, {date})"
+}
+
+fn moment_text(moment: Moment) -> Text {
+  clock = time.time_of_day(moment)
+  "{time.date(moment)} {clock.hour.zero_pad(2)}:{clock.minute.zero_pad(2)} UTC"
+}
+
+fn amps_text(current: Milliamps) -> Text {
+  "{tidy(with_point(big.Integer.from_i128(current), 3))} A"
+}
+
+fn volts_text(drop: Drop) -> Text { "{with_point(limits.volt_hundredths(drop), 2)} V" }
+
+fn percent_text(drop: Drop, limit: Limit) -> Text {
+  "{with_point(limit.percent_hundredths(drop), 2)}%"
+}
+
+fn with_point(count: big.Integer, places: Size) -> Text {
+  require not count.negative
+
+  digits = count.decimal().pad_start(places + 1, '0')
+  "{digits[..digits.size - places]}.{digits[digits.size - places..]}"
+}
+
+fn tidy(number: Str) -> Text { number.without_trailing_zeros() }
