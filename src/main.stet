@@ -53,7 +53,7 @@ fn run(options: Options) -> Bool {
     fail Failure.output_lost("the report is incomplete: {e}")
   }
 
-  not review.circuits_to_fix().is_empty()
+  review.needs_attention()
 }
 
 fn report_error(exit_code: u8, message: Str) -> u8 {

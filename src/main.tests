@@ -45,9 +45,41 @@ test "a drop at the limit passes, and the least bit more doesn't" with scenarios
   })
 }
 
+test "an undersized run is listed by itself" with scenarios {
+  with_tool(() => {
+    result = run_on(circuit_1("1 ft, 14, cu, 150.5 A"))
+    expect result.exit_code == 1 and result.stdout.contains("none in table")
+    expect result.stdout.contains(
+      "Circuits to fix\n  none\n\nUndersized runs\n"
+        + "  Panel A, circuit 1: run 1 carries 150.5 A on wire rated 15 A\n"
+    )
+  })
+}
+
+test "an unreadable correction is listed, and noted on its circuit" with scenarios {
+  second = "email 2 (al@x, 2027-01-04 15:00 UTC)"
+  with_tool(() => {
+    result = run_on(circuit_1("9 ft, 12, cu, 1 A") + circuit_1("900 ft, 13, cu, 1 A"))
+    expect result.exit_code == 1
+    expect result.stdout.contains("  May be out of date: {second} couldn't be read\n")
+    expect result.stdout.ends_with(
+      "Unreadable emails\n  {second}: the table has no conductor of that size and material\n"
+        + "    > Run: 900 ft, 13, cu, 1 A\n"
+    )
+  })
+}
+
+test "an empty mailbox has nothing to act on" with scenarios {
+  with_tool(() => {
+    result = run_on("")
+    expect result.exit_code == 0 and result.stdout.contains("Emails: 0 (0 used,")
+  })
+}
+
 test "an email can't put escapes on the terminal" with scenarios {
   with_tool(() => {
-    result = run_on(email("Panel: \u{1b}[2J\nCircuit: 1\nRun: 900 ft, 12, cu, 9 A, \u{1b}[2J"))
+    readable = email("Panel: \u{1b}[2J\nCircuit: 1\nRun: 900 ft, 12, cu, 90 A, \u{1b}[2J")
+    result = run_on(readable + readable + email("\u{1b}[2J").replace("al@x", "\u{1b}[2J@x"))
     expect result.stdout.contains("[2J") and not result.stdout.contains("\u{1b}")
   })
 }

@@ -20,8 +20,12 @@ pub fn write(review: Review, mail: [Email], limit: Limit) -> Text {
     edit out,
     "Allowed drop: {tidy(limit.percent.text())}% of {tidy(limit.voltage.text())} V",
   )
+  add_line(edit out, tally_line(review))
   for checked in review.circuits { add_circuit(edit out, checked, mail, limit) }
   add_list(edit out, "Circuits to fix", review.circuits_to_fix().map(each => fix_line(each, limit)))
+  add_list(edit out, "Undersized runs", review.circuits.filter_map(undersized_line))
+  add_list(edit out, "Superseded emails", superseded_lines(review, mail))
+  add_list(edit out, "Unreadable emails", unreadable_lines(mail))
   out
 }
 
@@ -32,6 +36,13 @@ fn add_list(edit out: Text, title: Str, lines: [Text]) {
   out.add("\n{title}\n")
   for line in lines { add_line(edit out, "  {line}") }
   if lines.is_empty() { out.add("  none\n") }
+}
+
+fn tally_line(review: Review) -> Text {
+  used = review.fates.count(fate => fate is :used)
+  superseded = review.fates.count(fate => fate is :superseded(_))
+  unreadable = review.fates.count(fate => fate is :unreadable)
+  "Emails: {review.fates.size} ({used} used, {superseded} superseded, {unreadable} unreadable)"
 }
 
 fn add_circuit(edit out: Text, checked: Checked, mail: [Email], limit: Limit) {
@@ -85,6 +96,39 @@ fn fix_line(checked: Checked, limit: Limit) -> Text {
   worst = (checked.check.findings.last() else panic("a circuit has a run")).point.drop
   "{circuit_text(checked.name)}: over the limit from run {first + 1}, "
     + "reaching {volts_text(worst)} ({percent_text(worst, limit)})"
+}
+
+fn undersized_line(checked: Checked) -> Text? {
+  var runs = List<Text>()
+  for at, finding in checked.check.findings {
+    if not finding.is_undersized { continue }
+    rating = amps_text(finding.run.conductor.ampacity.units)
+    runs.push("run {at + 1} carries {amps_text(finding.point.current)} on wire rated {rating}")
+  }
+
+  if runs.is_empty() { none } else { "{circuit_text(checked.name)}: {runs.join("; ")}" }
+}
+
+fn superseded_lines(review: Review, mail: [Email]) -> List<Text> {
+  var lines = List<Text>()
+  for at, fate in review.fates {
+    :superseded(by) = fate else continue
+    :readable(_, circuit) = mail[at].reading else panic("only a readable email is superseded")
+    lines.push("{circuit_text(circuit.name)}: {email_text(mail, at)}, replaced by email {by + 1}")
+  }
+
+  lines
+}
+
+fn unreadable_lines(mail: [Email]) -> List<Text> {
+  var lines = List<Text>()
+  for at, email in mail {
+    :unreadable(_, _, problem) = email.reading else continue
+    lines.push("{email_text(mail, at)}: {problem.reason}")
+    if problem.line is some(line) { lines.push("  > {line}") }
+  }
+
+  lines
 }
 
 fn circuit_text(name: CircuitName) -> Text { "Panel {name.panel}, circuit {name.circuit}" }

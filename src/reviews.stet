@@ -61,6 +61,12 @@ pub fn Review.circuits_to_fix(self) -> List<Checked> {
   @circuits.filter(checked => checked.check.needs_fixing())
 }
 
+pub fn Review.needs_attention(self) -> Bool {
+  @fates.has(:unreadable) or @circuits.any(checked => {
+    checked.check.needs_fixing() or checked.check.findings.any(finding => finding.is_undersized)
+  })
+}
+
 fn entry_for(email: Email) -> Entry? {
   :readable(sent, circuit) = email.reading else return none
   Entry { circuit: circuit.name.key(), sent }
