@@ -24,6 +24,11 @@ pub fn check(runs: [Run], known: [Conductor], limit: Limit) -> Check {
       and finding.point.drop.value() == drops.drop_after(runs, at + 1)
   }
 
+  claim every at, finding in result.findings {
+    finding.smallest
+      == conductors.smallest_for(known, runs[at].conductor.material, finding.point.current)
+  }
+
   // The points over the limit are exactly those from `first_over` on.
   claim every at in 0..runs.size {
     is_over_at(runs, at, limit) == (result.first_over is some(first) and first <= at)

@@ -15,6 +15,7 @@ pub data Checked { name: CircuitName, email: Size, unread_correction: Size?, che
 pub data Review { fates: List<Fate>, circuits: List<Checked> }
 
 pub fn review(mail: [Email], known: [Conductor], limit: Limit) -> Review {
+  claim result.fates == fates.decide(mail.map(entry_for))
   claim result.fates.size == mail.size
   claim every at, fate in result.fates {
     (fate is :unreadable) == (mail[at].reading is :unreadable(_, _, _))
