@@ -25,3 +25,27 @@
 6. A circuit is checked once, from the latest email about it that could be read.
 7. A circuit is never checked from part of an email: one run that can't be read makes the whole
    email unreadable.
+
+## Other rules
+- A drop equal to the limit passes. Printed drops and percentages are rounded up to two decimals.
+- Lengths have up to 2 decimals, loads and ampacities 3, resistances 6, and the options 2. A number
+  with more is refused, not rounded. A length or a load may be 0.
+- Labels, units and names are matched in any case. Otherwise names must match, so LP-1 isn't LP1.
+- The Panel and Circuit lines come before the runs, once each, in either order.
+- Any other text between the details makes an email unreadable. So does text before or after them
+  that may be a run: a number in feet, AWG or kcmil, or a material between commas.
+- Lines before or after the details that begin with > are ignored. So is everything from a `From:`
+  line that's followed by a `Sent:` line, which is how Outlook quotes an earlier email.
+- Only plain text is read, and attachments aren't. An email is unreadable if it has HTML with no
+  plain version, or if its MIME structure or encoding is damaged. Then no line is shown.
+- An email that uses a conductor that isn't in the table is unreadable.
+- An email's date is its Date header, in UTC if that has no known zone, or the mailbox's date for it
+  if there's no such header. One that can't be dated is unreadable. Of two with the same date, the
+  one further down the file is later. A forwarded email has the forwarder's address and date.
+- An unreadable email replaces nothing, and stays listed even once it's been corrected. If it names
+  a circuit and isn't known to be older than the email in use, that circuit is marked as possibly
+  out of date.
+- Every email in the file counts, even one that a mail program has marked as deleted.
+- Circuits are listed by panel and then by circuit, with 2 before 10. Emails are numbered in the
+  file's order. A load's name is cut to 30 columns.
+- A table with a bad row, a conductor listed twice or no rows is refused. Other columns are ignored.
