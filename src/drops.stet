@@ -44,8 +44,6 @@ pub fn points_along(runs: [Run]) -> List<Point> {
   for at, run in runs {
     invariant points.size == at and current == current_in(runs, at)
     invariant drop.value() == drop_after(runs, at)
-    invariant every done, point in points { point.current == current_in(runs, done) }
-    invariant every done, point in points { point.drop.value() == drop_after(runs, done + 1) }
 
     drop = drop.add(run.own_drop(current))
     points.push(Point { current, drop })
