@@ -34,6 +34,10 @@
 - The Panel and Circuit lines come before the runs, once each, in either order.
 - Any other text between the details makes an email unreadable. So does text before or after them
   that may be a run: a number in feet, AWG or kcmil, or a material between commas.
+- A load's name may mention a length, a conductor or a load, as "8 ft strip lights" does, and that
+  isn't counted. A name that may hold another run makes the email unreadable: one with two of those
+  three, with `Run:` before a number, or with a material between two numbers. So does a name that's
+  only a load.
 - Lines before or after the details that begin with > are ignored. So is everything from a `From:`
   line that's followed by a `Sent:` line, which is how Outlook quotes an earlier email.
 - Only plain text is read, and attachments aren't. An email is unreadable if it has HTML with no

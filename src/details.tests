@@ -58,6 +58,13 @@ test "a run that's joined to a name isn't lost" {
   expect refused_line("Panel: LP-1\n{joined}\n{run_line}") == joined
 }
 
+test "a run that's joined to the one before isn't lost" {
+  first = "Run: 50 ft, 12, cu, 5 A{each("", ",", ", lights")}"
+  second = "{each("Run: ", "")}200{each(" ft", "")}, 12, cu, 10{each(" A", "")}"
+  joined = first + each(" ", "; ", "\r", "\u{2028}") + second.replace(", ", each(", ", " ", "/"))
+  expect parse("{names}{joined}") fails Problem { .. }
+}
+
 test "an email needs one panel, one circuit and a run" {
   expect refused_line("") is none
   expect refused_line("Lunch?\nAl") == "Lunch?"

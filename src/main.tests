@@ -69,6 +69,17 @@ test "an unreadable correction is listed, and noted on its circuit" with scenari
   })
 }
 
+test "two runs on one line make an email unreadable" with scenarios {
+  runs = "50 ft, 12, cu, 5 A, lights Run: 200 ft 14 cu 10 A"
+  with_tool(() => {
+    result = run_on(circuit_1(runs))
+    expect result.exit_code == 1 and result.stdout.contains("(0 used, 0 superseded, 1 unreadable)")
+    expect result.stdout.ends_with(
+      "the name may hold another run, which needs a line of its own\n    > Run: {runs}\n"
+    )
+  })
+}
+
 test "an empty mailbox has nothing to act on" with scenarios {
   with_tool(() => {
     result = run_on("")

@@ -11,6 +11,7 @@ pub table RunError | message: Str {
   bad_material     | "the material must be copper or aluminum"
   bad_load         | "the load must be like 6 A, with up to 3 decimals"
   second_load      | "a run has one load, so add these together"
+  second_run       | "the name may hold another run, which needs a line of its own"
   not_in_table     | "the table has no conductor of that size and material"
 }
 
@@ -29,6 +30,7 @@ pub fn parse_run(text: Str, known: [Conductor]) -> Run {
   load = parse_load(fields[3]) else fail RunError.bad_load
   name = if fields.size == 5 { fields[4] } else { "" }
   if parse_load(name) is not none { fail RunError.second_load }
+  if name_may_hold_run(name) { fail RunError.second_run }
   conductor = conductors.find(known, gauge, material) else fail RunError.not_in_table
   Run { length, conductor, load, name }
 }
@@ -49,16 +51,64 @@ fn number_before(text: Str, units: [Text]) -> Str? {
 // the drop, so this errs toward yes. A load alone doesn't count, since "9 a.m." looks like one.
 pub fn may_be_run(text: Str) -> Bool {
   lower = text.lower_ascii()
-  has_length_or_size(lower) or has_material_field(lower)
+  has_number_in(lower, length_units)
+    or has_number_in(lower, size_units)
+    or has_material_field(lower)
 }
 
-fn has_length_or_size(text: Str) -> Bool {
+// A load's name may mention one part of a run, as "8 ft strip lights" does, but not two.
+fn name_may_hold_run(name: Str) -> Bool {
+  if not name.bytes.any(byte => byte.is_digit()) { return false }
+  lower = name.lower_ascii()
+  parts = [
+    has_number_in(lower, length_units),
+    has_number_in(lower, size_units) or has_terms(lower, [:number, :material]),
+    has_number_in(lower, load_units),
+  ]
+  parts.count(is_there => is_there) >= 2 or has_run_without_units(lower)
+}
+
+// As in "lights run: 200" or "200 14 cu 10".
+fn has_run_without_units(text: Str) -> Bool {
+  has_run_label(text) or has_terms(text, [:number, :material, :number])
+}
+
+// A number has to follow, so that an email can begin with "Here's the home run:".
+fn has_run_label(text: Str) -> Bool {
+  for at, byte in text.bytes {
+    if byte != ':' or not text[..at].trim_end().ends_with("run") { continue }
+    if text[at + 1..].trim_start().get(0) is some('0'..='9') { return true }
+  }
+
+  false
+}
+
+type Term = number | material | word
+
+// Whether the text has these terms in a row, whatever spaces or punctuation come between them.
+fn has_terms(text: Str, wanted: [Term]) -> Bool {
+  terms = text.bytes.chunks_by(byte => (byte.is_digit(), byte.is_letter())).filter_map(term_for)
+  for at in wanted.size..=terms.size {
+    if terms[at - wanted.size..at] == wanted { return true }
+  }
+
+  false
+}
+
+fn term_for(chunk: [u8]) -> Term? {
+  if chunk[0].is_digit() { return :number }
+  if not chunk[0].is_letter() { return none }
+  word = chunk.utf8() else panic("the letters are ASCII")
+  if material_named(word) is none { :word } else { :material }
+}
+
+fn has_number_in(text: Str, units: [Text]) -> Bool {
   for at in 1..text.size {
     if text[at - 1].is_digit() and not text[at].is_digit() {
       rest = text[at..].trim_start()
       (word, _) = unicode.split_prefix_where(rest, c => c is 'a'..='z')
       unit = if word.is_empty() { unicode.first_graphemes(text[at..], 1) } else { word }
-      if length_units.has(unit) or size_units.has(unit) { return true }
+      if units.has(unit) { return true }
     }
   }
 

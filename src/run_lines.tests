@@ -13,6 +13,31 @@ test "a run may name what it feeds" {
   expect parse("50 ft, 12, cu, 6 A, 8 ft strip lights").name == "8 ft strip lights"
 }
 
+test "a name may mention one part of a run" {
+  name = each(
+    "two 4 ft x 2 ft troffers",
+    "20 A receptacle",
+    "8 ft aluminum pole",
+    "12 AWG pigtail",
+    "dog run: gate 2",
+    "Al's office 2",
+  )
+  expect parse("50 ft, 12, cu, 6 A, {name}").name == name
+}
+
+test "a second run isn't taken for a name" {
+  name = each(
+    "lights Run: 200 ft 14 cu 10 A",
+    "lights RUN : 200 14 10",
+    "200 ft 14 cu 10 A",
+    "lights; 200 14 CU 10",
+    "lights then 200' of #14 copper",
+    "lights then 200 ft to a 10 A heater",
+    "lights 14 AWG 10 amps",
+  )
+  expect parse("50 ft, 12, cu, 5 A, {name}") fails :second_run
+}
+
 test "any length and load read back exactly" (length: Length, load: Load) {
   expect parse("{length} ft, 12, cu, {load} A") == Run { length, conductor: copper_12, load }
 }
