@@ -33,7 +33,8 @@
 - Labels, units and names are matched in any case. Otherwise names must match, so LP-1 isn't LP1.
 - The Panel and Circuit lines come before the runs, once each, in either order.
 - Any other text between the details makes an email unreadable. So does text before or after them
-  that may be a run: a number in feet, AWG or kcmil, or a material between commas.
+  that may be a run: a number in feet, AWG or kcmil, `Run:` before a number, or a material between
+  commas or between two numbers. The same goes for the name of a panel or a circuit.
 - A load's name may mention a length, a conductor or a load, as "8 ft strip lights" does, and that
   isn't counted. A name that may hold another run makes the email unreadable: one with two of those
   three, with `Run:` before a number, or with a material between two numbers. So does a name that's

@@ -48,13 +48,18 @@ test "nothing else may come between the details" {
 }
 
 test "a mistyped run is refused wherever it is" {
-  typo = each("Rn: 9 ft, 12, cu, 1 A", "Run 9 ft 12 cu 1 A", "PS add 40 ft to the last one")
+  typo = each(
+    "Rn: 9 ft, 12, cu, 1 A",
+    "Run 9 ft 12 cu 1 A",
+    "PS add 40 ft to the last one",
+    "Run 2: 9 #12 cu 1 A",
+  )
   expect refused_line("{names}{run_line}\nThanks\n{typo}") == typo
   expect refused_line("{typo}\n{names}{run_line}") == typo
 }
 
 test "a run that's joined to a name isn't lost" {
-  joined = "Circuit: 12 Run: 9 ft, 12, cu, 1 A"
+  joined = "Circuit: 12 {each("Run: 9 ft, 12, cu, 1 A", "Run: 9 12 1", "9 12 cu 1 A")}"
   expect refused_line("Panel: LP-1\n{joined}\n{run_line}") == joined
 }
 

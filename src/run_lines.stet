@@ -54,6 +54,7 @@ pub fn may_be_run(text: Str) -> Bool {
   has_number_in(lower, length_units)
     or has_number_in(lower, size_units)
     or has_material_field(lower)
+    or has_run_without_units(lower)
 }
 
 // A load's name may mention one part of a run, as "8 ft strip lights" does, but not two.
@@ -105,7 +106,7 @@ fn term_for(chunk: [u8]) -> Term? {
 fn has_number_in(text: Str, units: [Text]) -> Bool {
   for at in 1..text.size {
     if text[at - 1].is_digit() and not text[at].is_digit() {
-      rest = text[at..].trim_start()
+      rest = text[at..].trim_prefix("-").trim_start()
       (word, _) = unicode.split_prefix_where(rest, c => c is 'a'..='z')
       unit = if word.is_empty() { unicode.first_graphemes(text[at..], 1) } else { word }
       if units.has(unit) { return true }

@@ -67,6 +67,15 @@ test "half a run, or two on a line, is refused" {
   ) fails :wrong_fields
 }
 
+test "a run is noticed even without its commas and units" {
+  expect may_be_run(
+    each("Rn: 200 14 cu 10 A", "Run 2: 60 m; 14; AL; 10", "PS run: 200 14 10", "a 200-ft leg")
+  )
+  expect not may_be_run(
+    each("Here's the home run:", "Fixed run 2: see below", "On 1/4/27 10:00, Al Ruiz wrote:")
+  )
+}
+
 test "a run without its label is noticed, and small talk isn't" {
   expect may_be_run(each("Rn: 50, 12, cu, 6", "plus 40FT more", "then 50’ on", "it's all 14 AWG"))
   expect not may_be_run(each("", "Thanks, Al", "Suite 12A, 555-0100", "At 9 a.m., Bo wrote:", "7é"))
