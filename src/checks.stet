@@ -15,7 +15,27 @@ pub spec fn is_over_at(runs: [Run], at: Int, limit: Limit) -> Bool {
   0 <= at < runs.size and limits.exceeds(drops.drop_after(runs, at + 1), limit)
 }
 
+// Whether every figure in a check is the right one for these runs.
+pub spec fn is_check_of(checked: Check, runs: [Run], known: [Conductor], limit: Limit) -> Bool {
+  checked.findings.size == runs.size and every at in 0..runs.size {
+    is_finding_at(checked.findings[at], runs, at, known)
+      and is_over_at(runs, at, limit) == (checked.first_over is some(first) and first <= at)
+  }
+}
+
+spec fn is_finding_at(finding: Finding, runs: [Run], at: Int, known: [Conductor]) -> Bool {
+  require 0 <= at < runs.size
+
+  current = drops.current_in(runs, at)
+  finding.run == runs[at]
+    and finding.point.current == current
+    and finding.point.drop.value() == drops.drop_after(runs, at + 1)
+    and finding.is_undersized == (current > runs[at].conductor.ampacity.units)
+    and conductors.is_smallest(finding.smallest, known, runs[at].conductor.material, current)
+}
+
 pub fn check(runs: [Run], known: [Conductor], limit: Limit) -> Check {
+  claim is_check_of(result, runs, known, limit)
   claim result.needs_fixing() == any at in 0..runs.size { is_over_at(runs, at, limit) }
   claim result.findings.size == runs.size
   claim every at, finding in result.findings {

@@ -88,6 +88,26 @@ pub fn smallest_for(conductors: [Conductor], material: Material, current: Millia
     .min_by(each => each.gauge.rank())
 }
 
+// Whether the choice is the thinnest that carries the current, or is none because none does.
+pub spec fn is_smallest(
+  choice: Conductor?,
+  conductors: [Conductor],
+  material: Material,
+  current: Int,
+) -> Bool {
+  match choice {
+    none => every each in conductors { each.material != material or each.ampacity.units < current }
+    some(chosen) => conductors.has(chosen)
+      and chosen.material == material
+      and chosen.ampacity.units >= current
+      and every each in conductors {
+        if each.material == material and is_thinner(each.gauge, chosen.gauge) {
+          each.ampacity.units < current
+        }
+      }
+  }
+}
+
 // The trade's order of sizes: 14, 12 … 1, then 1/0 … 4/0, then 250 kcmil and up.
 spec fn is_thinner(a: Gauge, b: Gauge) -> Bool {
   match (a, b) {

@@ -27,6 +27,19 @@ pub fn review(mail: [Email], known: [Conductor], limit: Limit) -> Review {
   }
 
   claim every checked in result.circuits { is_judged_rightly(checked, mail, limit) }
+  claim every checked in result.circuits { has_right_figures(checked, mail, known, limit) }
+
+  // No circuit appears twice, and every readable email's circuit appears, from an email no older.
+  claim result.circuits.all_distinct(checked => checked.name.key())
+  claim every at, email in mail {
+    if email.reading is :readable(sent, circuit) {
+      any checked in result.circuits {
+        checked.name.key() == circuit.name.key()
+          and mail[checked.email].reading is :readable(used_sent, _)
+          and (used_sent > sent or (used_sent == sent and checked.email >= at))
+      }
+    }
+  }
 
   decided = fates.decide(mail.map(entry_for))
   unread = latest_unreadable(mail)
@@ -55,9 +68,22 @@ spec fn is_judged_rightly(checked: Checked, mail: [Email], limit: Limit) -> Bool
       == any at in 0..circuit.runs.size { checks.is_over_at(circuit.runs, at, limit) }
 }
 
+// Its currents, drops, undersized runs and smallest conductors are those of the runs in its email.
+spec fn has_right_figures(
+  checked: Checked,
+  mail: [Email],
+  known: [Conductor],
+  limit: Limit,
+) -> Bool {
+  checked.email < mail.size
+    and mail[checked.email].reading is :readable(_, circuit)
+    and checks.is_check_of(checked.check, circuit.runs, known, limit)
+}
+
 pub fn Review.circuits_to_fix(self) -> List<Checked> {
   claim every checked in @circuits { result.has(checked) == checked.check.needs_fixing() }
   claim every checked in result { @circuits.has(checked) }
+  claim result.size == @circuits.count(checked => checked.check.needs_fixing())
 
   @circuits.filter(checked => checked.check.needs_fixing())
 }
