@@ -3,6 +3,7 @@ import unicode
 import ./checks { Check }
 import ./conductors { Conductor }
 import ./details { CircuitKey, CircuitName }
+import ./drops { Run }
 import ./emails { Email }
 import ./fates { Entry, Fate }
 import ./limits { Limit }
@@ -41,10 +42,33 @@ pub fn review(mail: [Email], known: [Conductor], limit: Limit) -> Review {
     }
   }
 
+  // A circuit is marked as possibly out of date exactly when an unreadable email may correct it.
+  claim every checked in result.circuits { is_marked_rightly(checked, mail) }
+
+  // All is well only if no email was unreadable, no point is over and no wire is overloaded.
+  claim result.needs_attention() == any at, email in mail {
+    match email.reading {
+      :unreadable(_, _, _) => true
+      :readable(_, circuit) => result.fates[at] is :used and has_fault(circuit.runs, limit)
+    }
+  }
+
   decided = fates.decide(mail.map(entry_for))
   unread = latest_unreadable(mail)
   var circuits = List<Checked>()
   for at, email in mail {
+    // Stating these here keeps the proof quick.
+    invariant every checked in circuits {
+      checked.email < at
+        and decided[checked.email] is :used
+        and mail[checked.email].reading is :readable(_, circuit)
+        and checked.name == circuit.name
+    }
+
+    invariant every i in 0..circuits.size {
+      every j in 0..i { circuits[i].name.key() != circuits[j].name.key() }
+    }
+
     if decided[at] is :used and email.reading is :readable(sent, circuit) {
       circuits.push(Checked {
         name: circuit.name,
@@ -80,6 +104,32 @@ spec fn has_right_figures(
     and checks.is_check_of(checked.check, circuit.runs, known, limit)
 }
 
+spec fn is_marked_rightly(checked: Checked, mail: [Email]) -> Bool {
+  checked.email < mail.size
+    and mail[checked.email].reading is :readable(sent, _)
+    and is_correction(checked.unread_correction, checked.name, sent, mail)
+}
+
+spec fn is_correction(choice: Size?, name: CircuitName, sent: Moment, mail: [Email]) -> Bool {
+  match choice {
+    some(at) => at < mail.size and may_correct(mail[at], name, sent)
+    none => every email in mail { not may_correct(email, name, sent) }
+  }
+}
+
+// Whether the email is unreadable, names this circuit and isn't known to be older than `sent`.
+spec fn may_correct(email: Email, name: CircuitName, sent: Moment) -> Bool {
+  email.reading is :unreadable(date, some(about), _)
+    and about.key() == name.key()
+    and not (date is some(known_date) and known_date < sent)
+}
+
+spec fn has_fault(runs: [Run], limit: Limit) -> Bool {
+  any at, run in runs {
+    checks.is_over_at(runs, at, limit) or drops.current_in(runs, at) > run.conductor.ampacity.units
+  }
+}
+
 pub fn Review.circuits_to_fix(self) -> List<Checked> {
   claim every checked in @circuits { result.has(checked) == checked.check.needs_fixing() }
   claim every checked in result { @circuits.has(checked) }
@@ -108,8 +158,12 @@ fn Unread.may_follow(self, other: Moment?) -> Bool {
 }
 
 fn latest_unreadable(mail: [Email]) -> Map<CircuitKey, Unread> {
+  claim holds_latest_unreadable(result, mail, mail.size)
+
   var latest = Map<CircuitKey, Unread>()
   for at, email in mail {
+    invariant holds_latest_unreadable(latest, mail, at)
+
     :unreadable(sent, some(name), _) = email.reading else continue
     unread = Unread { email: at, sent }
     if latest.get(name.key()) is some(best) and not unread.may_follow(best.sent) { continue }
@@ -117,6 +171,27 @@ fn latest_unreadable(mail: [Email]) -> Map<CircuitKey, Unread> {
   }
 
   latest
+}
+
+// Whether the map has, for each circuit, the latest unreadable email among the first `count`.
+spec fn holds_latest_unreadable(
+  latest: Map<CircuitKey, Unread>,
+  mail: [Email],
+  count: Int,
+) -> Bool {
+  require 0 <= count <= mail.size
+
+  (every key, best in latest {
+    best.email < count
+      and mail[best.email].reading is :unreadable(sent, some(name), _)
+      and name.key() == key
+      and sent == best.sent
+  })
+    and every at in 0..count {
+      if mail[at].reading is :unreadable(sent, some(name), _) {
+        latest.get(name.key()) is some(best) and best.may_follow(sent)
+      }
+    }
 }
 
 fn correction_to(name: CircuitName, sent: Moment, unread: Map<CircuitKey, Unread>) -> Size? {
