@@ -64,6 +64,29 @@ pub fn parse_circuit(lines: [Line], known: [Conductor]) -> Circuit fails Problem
 
   claim if succeeds { result.runs.size > 0 }
 
+  // Each run is the one on its line, in the order of the lines.
+  claim if succeeds {
+    every at, line in lines {
+      if line.kind is :run(fields) {
+        result.runs.get(lines[..at].count(earlier => earlier.kind is :run(_)))
+          == parse_run(fields, known)
+      }
+    }
+  }
+
+  // Every Panel and Circuit line agrees with the name, so no run is filed under another circuit.
+  claim if succeeds {
+    every line in lines {
+      (if line.kind is :panel(name) { name == result.name.panel })
+        and (if line.kind is :circuit(name) { name == result.name.circuit })
+    }
+  }
+
+  // An email is accepted exactly when nothing in it is out of place and each run can be read.
+  claim succeeds
+    == (lines.any(line => line.kind is :run(_))
+      and every at in 0..lines.size { is_acceptable(lines, at, known) })
+
   no_details = "there are no Panel:, Circuit: or Run: lines"
   first = lines.find_where(line => line.is_detail())
     else fail Problem { reason: no_details, line: lines.first()?.text }
@@ -71,6 +94,33 @@ pub fn parse_circuit(lines: [Line], known: [Conductor]) -> Circuit fails Problem
 
   var panel: Text? = none, circuit: Text? = none, runs = List<Run>()
   for at, line in lines {
+    invariant (panel is not none) == any done in 0..at { lines[done].kind is :panel(_) }
+    invariant (circuit is not none) == any done in 0..at { lines[done].kind is :circuit(_) }
+    invariant every done in 0..at {
+      (if lines[done].kind is :panel(name) { panel == name })
+        and (if lines[done].kind is :circuit(name) { circuit == name })
+    }
+
+    invariant runs.size == lines[..at].count(earlier => earlier.kind is :run(_))
+    invariant every done in 0..at {
+      if lines[done].kind is :run(fields) {
+        runs.get(lines[..done].count(earlier => earlier.kind is :run(_)))
+          == parse_run(fields, known)
+      }
+    }
+
+    invariant every done in 0..at { is_acceptable(lines, done, known) }
+
+    // Naming this line's verdict shows why a failure here is right.
+    prove is_acceptable(lines, at, known) == match line.kind {
+      :panel(name) => not (panel is not none or name.is_empty() or may_be_run(name))
+      :circuit(name) => not (circuit is not none or name.is_empty() or may_be_run(name))
+      :run(fields) =>
+        panel is not none and circuit is not none and parse_run(fields, known) succeeds
+      :quoted => not (first < at < last)
+      :prose => not (first < at < last or may_be_run(line.text))
+    }
+
     match line.kind {
       :panel(name) => panel = read_name(line, name, earlier: panel)
       :circuit(name) => circuit = read_name(line, name, earlier: circuit)
@@ -93,7 +143,24 @@ pub fn parse_circuit(lines: [Line], known: [Conductor]) -> Circuit fails Problem
   }
 
   if runs.is_empty() { fail lines[last].problem("no Run: line follows") }
-  Circuit { name: circuit_named_in(lines) else panic("both names come before a run"), runs }
+  (some(panel_name), some(circuit_name)) = (panel, circuit) else panic("both come before a run")
+  Circuit { name: CircuitName { panel: panel_name, circuit: circuit_name }, runs }
+}
+
+spec fn is_acceptable(lines: [Line], at: Int, known: [Conductor]) -> Bool {
+  require 0 <= at < lines.size
+
+  follows_panel = any earlier in 0..at { lines[earlier].kind is :panel(_) }
+  follows_circuit = any earlier in 0..at { lines[earlier].kind is :circuit(_) }
+  is_among_details = (any earlier in 0..at { lines[earlier].is_detail() })
+    and any later in at + 1..lines.size { lines[later].is_detail() }
+  match lines[at].kind {
+    :panel(name) => not (follows_panel or name.is_empty() or may_be_run(name))
+    :circuit(name) => not (follows_circuit or name.is_empty() or may_be_run(name))
+    :run(fields) => follows_panel and follows_circuit and parse_run(fields, known) succeeds
+    :quoted => not is_among_details
+    :prose => not (is_among_details or may_be_run(lines[at].text))
+  }
 }
 
 fn read_name(line: Line, name: Str, earlier: Text?) -> Text {

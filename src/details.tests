@@ -21,6 +21,12 @@ test "the details are found between a greeting and a signature" {
     == circuit_with(2)
 }
 
+test "the runs keep the order of their lines" {
+  runs =
+    parse("{names}Run: 50 ft, 12, cu, 1 A\nRun: 9 ft, 12, cu, 3 A\nRun: 70 ft, 12, cu, 2 A").runs
+  expect runs.map(run => "{run.length} {run.load}") == ["50.00 1.000", "9.00 3.000", "70.00 2.000"]
+}
+
 test "case, line endings and odd spaces don't matter" {
   expect parse("\u{feff}CIRCUIT:12\r\n panel :\u{a0}LP-1 \r\n\trun: 50\u{a0}ft,  12, cu, 6 A")
     == circuit_with(1)

@@ -118,7 +118,7 @@ fn has_number_in(text: Str, units: [Text]) -> Bool {
 
 // The first and last fields don't count, so that an email can end with "Thanks, Al".
 fn has_material_field(text: Str) -> Bool {
-  fields = text.split(',').list()
-  fields.size > 2
-    and fields[1..fields.size - 1].any(field => material_named(field.trim()) is not none)
+  (_, some(rest)) = text.cut(',') else return false
+  (middle, some(_)) = rest.cut_last(',') else return false
+  middle.split(',').any(field => material_named(field.trim()) is not none)
 }
