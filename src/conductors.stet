@@ -62,6 +62,9 @@ pub fn find(conductors: [Conductor], gauge: Gauge, material: Material) -> Conduc
     conductors.has(found) and found.gauge == gauge and found.material == material
   }
 
+  claim (result is none)
+    == every each in conductors { each.gauge != gauge or each.material != material }
+
   conductors.first_where(each => each.gauge == gauge and each.material == material)
 }
 
@@ -129,6 +132,9 @@ const columns: List<Text> = ["size", "material", "ohms_per_kft", "ampacity"]
 
 // Reads a CSV file that has those columns, in any order. Any other column is ignored.
 pub fn parse_table(text: Str) -> List<Conductor> {
+  // A size and a material never stand for two resistances.
+  claim if succeeds { result.all_distinct(each => (each.gauge, each.material)) }
+
   read_rows(text) catch csv.ParseError(e) {
     fail TableError { line: e.line, reason: "{e.kind.message()}" }
   }

@@ -22,7 +22,18 @@ const size_units: List<Text> = ["awg", "kcmil", "mcm"]
 pub fn parse_run(text: Str, known: [Conductor]) -> Run {
   claim if succeeds { known.has(result.conductor) }
 
-  fields = text.split(',').map(field => field.trim())
+  // Each part of the run comes from its own field, and no field is left over.
+  claim if succeeds { is_written_as(result, fields_of(text)) }
+
+  // Any conductor in the table can be used.
+  claim if fails :not_in_table {
+    every each in known {
+      not (parse_gauge(fields_of(text)[1]) == each.gauge
+        and material_named(fields_of(text)[2].lower_ascii()) == each.material)
+    }
+  }
+
+  fields = fields_of(text)
   if not (4 <= fields.size <= 5) { fail RunError.wrong_fields }
   length = parse_length(fields[0]) else fail RunError.bad_length
   gauge = parse_gauge(fields[1]) else fail RunError.bad_size
@@ -33,6 +44,23 @@ pub fn parse_run(text: Str, known: [Conductor]) -> Run {
   if name_may_hold_run(name) { fail RunError.second_run }
   conductor = conductors.find(known, gauge, material) else fail RunError.not_in_table
   Run { length, conductor, load, name }
+}
+
+fn fields_of(text: Str) -> List<Str> {
+  claim result.size == text.parts(',').size
+  claim every at, field in result { field == text.parts(',')[at].trim() }
+
+  text.split(',').map(field => field.trim())
+}
+
+spec fn is_written_as(run: Run, fields: [Str]) -> Bool {
+  4 <= fields.size <= 5
+    and parse_length(fields[0]) == run.length
+    and parse_gauge(fields[1]) == run.conductor.gauge
+    and material_named(fields[2].lower_ascii()) == run.conductor.material
+    and parse_load(fields[3]) == run.load
+    and run.name == (fields.get(4) else "")
+    and not name_may_hold_run(run.name)
 }
 
 fn parse_length(text: Str) -> Length? {
