@@ -26,21 +26,43 @@ fn Line.problem(self, reason: Str) -> Problem { Problem { reason, line: @text } 
 
 // Returns the lines of an email's text, leaving out any earlier email that Outlook put below it.
 pub fn lines_of(text: Str) -> List<Line> {
-  var lines = List<Line>()
-  for raw in text.trim_prefix("\u{feff}").lines() {
-    tidy = unicode.words(raw).join(" ")
-    if tidy.is_empty() { continue }
+  // No line is dropped or moved, and they only end early where such an email begins.
+  spec written = text.trim_prefix("\u{feff}").lines().filter_map(line_for)
+  claim result.is_prefix_of(written)
+  claim result.size == written.size
+    or (result.size + 1 < written.size
+      and begins_quote(written[result.size], written[result.size + 1]))
+  claim every at in 0..result.size {
+    if at + 1 < written.size { not begins_quote(written[at], written[at + 1]) }
+  }
 
-    // Outlook doesn't mark what it quotes with >, but begins it with these two lines.
-    if tidy.starts_with("Sent:") and lines.last() is some(last) and last.text.starts_with("From:") {
+  raw_lines = text.trim_prefix("\u{feff}").lines()
+  var lines = List<Line>()
+  for at, raw in raw_lines {
+    invariant lines == raw_lines[..at].filter_map(line_for)
+    invariant every done in 1..lines.size { not begins_quote(lines[done - 1], lines[done]) }
+
+    line = line_for(raw) else continue
+    if lines.last() is some(last) and begins_quote(last, line) {
       _ = lines.pop()
       break
     }
 
-    lines.push(Line { text: tidy, kind: kind_of(tidy) })
+    lines.push(line)
   }
 
   lines
+}
+
+// Outlook doesn't mark what it quotes with >, but begins it with these two lines.
+fn begins_quote(line: Line, next: Line) -> Bool {
+  line.text.starts_with("From:") and next.text.starts_with("Sent:")
+}
+
+// Returns none for a blank line.
+fn line_for(raw: Str) -> Line? {
+  tidy = unicode.words(raw).join(" ")
+  if tidy.is_empty() { none } else { Line { text: tidy, kind: kind_of(tidy) } }
 }
 
 fn kind_of(line: Str) -> Kind {

@@ -25,6 +25,18 @@ pub fn read_mailbox<E>(
   known: [Conductor],
   source: fn() -> List<u8>? fails E | mbox.FormatError | mbox.TooLargeError,
 ) -> List<Email> {
+  // It reads to the end of the file, and no message is skipped, repeated or moved.
+  claim if succeeds {
+    result.size == mbox.Reader.next.calls.size - 1 and last mbox.Reader.next returned none
+  }
+
+  claim if succeeds {
+    every at, email in result {
+      mbox.Reader.next.calls[at].result is some(some(message))
+        and email == read_email(message, known)
+    }
+  }
+
   var reader = mbox.Reader.new(), emails = List<Email>()
   reader.max_message_bytes = system.no_limit  // One email full of photos mustn't stop the rest.
   while reader.next(source) is some(message) { emails.push(read_email(message, known)) }
@@ -32,9 +44,19 @@ pub fn read_mailbox<E>(
 }
 
 fn read_email(message: mbox.Message, known: [Conductor]) -> Email {
+  // A circuit is only read from the whole text of an undamaged email.
+  claim if result.reading is :readable(date, given) {
+    (whole, problems) = mime.parse(message.bytes, mime.Limits {})
+    texts = whole.body_parts("text/plain")
+    problems.is_empty()
+      and (every part in texts { is_plain(part) and part.decoded_body_strict() succeeds })
+      and given == details.parse_circuit(lines_in(texts), known)
+      and sent_at(whole.headers, message) == date
+  }
+
   (root, damage) = mime.parse(message.bytes, mime.Limits {})
   parts = root.body_parts("text/plain")
-  lines = details.lines_of(parts.filter(is_plain).map(part => part.text_lossy()).join("\n"))
+  lines = lines_in(parts)
   sent = sent_at(root.headers, message)
   reading: Reading = {
     require_whole_text(parts, damage)
@@ -45,6 +67,10 @@ fn read_email(message: mbox.Message, known: [Conductor]) -> Email {
   }
 
   Email { sender: sender_of(root.headers, message), reading }
+}
+
+fn lines_in(parts: [mime.Part]) -> List<Line> {
+  details.lines_of(parts.filter(is_plain).map(part => part.text_lossy()).join("\n"))
 }
 
 fn is_plain(part: mime.Part) -> Bool { part.headers.content_type() == "text/plain" }
