@@ -1,7 +1,7 @@
 // The current and the voltage drop along a chain of runs. Nothing here is rounded.
 import big
 import ./conductors { Conductor }
-import ./units { Length, Load, Milliamps }
+import ./units { Amps, Feet, Length, Load, Milliamps, OhmsPerKft }
 
 // A run of wire, and the load at its far end. `name` says what that load is, and may be empty.
 pub data Run { length: Length, conductor: Conductor, load: Load, name: Text = "" }
@@ -9,6 +9,7 @@ pub data Run { length: Length, conductor: Conductor, load: Load, name: Text = ""
 // A drop is counted in units of 10^-14 V, which is what a thousandth of an amp loses in a hundredth
 // of a foot, at a millionth of an ohm per 1,000 feet. So every drop is a whole number of them.
 pub type Drop = big.Integer
+pub const drop_per_volt = 100_000_000_000_000
 
 // The far end of a run, with the current in that run and the drop all the way from the panel.
 pub data Point { current: Milliamps, drop: Drop }
@@ -64,6 +65,10 @@ fn total_load(runs: [Run]) -> Milliamps {
 fn Run.own_drop(self, current: Milliamps) -> Drop {
   claim result.value() == drop_in(self, current)
   claim if current >= 0 { result.value() >= 0 }
+
+  // In volts, it's 2 × feet × ohms per foot × amps, with each side's fractions multiplied out.
+  claim result.value() * Feet(1).units * OhmsPerKft(1000).units * Amps(1).units
+    == 2 * @length.units * @conductor.resistance.units * current * drop_per_volt
 
   Drop.from_i128(current).mul_int(@conductor.resistance.units).mul_int(@length.units).mul_int(2)
 }

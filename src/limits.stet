@@ -1,17 +1,21 @@
 // The allowed drop, and how a drop compares with it.
 import big
-import ./drops { Drop }
+import ./drops { Drop, drop_per_volt }
 import ./units { Percent, Volts }
 
 pub type NominalVoltage = Volts where it > 0, "must be above 0"
 pub type AllowedPercent = Percent where 0 < it <= 100, "must be above 0, and at most 100"
 pub data Limit { voltage: NominalVoltage, percent: AllowedPercent }
 
-const drop_per_volt = 100_000_000_000_000
+// Whether `count` is numerator / denominator, rounded up.
+spec fn is_rounded_up(count: Int, numerator: Int, denominator: Int) -> Bool {
+  (count - 1) * denominator < numerator <= count * denominator
+}
 
 // Whether drop / voltage > percent / 100, with each side's fractions multiplied out.
 pub spec fn exceeds(drop: Int, limit: Limit) -> Bool {
-  drop * 100 * 100 * 100 > limit.percent.units * limit.voltage.units * drop_per_volt
+  drop * Volts(1).units * Percent(100).units
+    > limit.percent.units * limit.voltage.units * drop_per_volt
 }
 
 pub fn Limit.is_exceeded_by(self, drop: Drop) -> Bool {
@@ -22,6 +26,12 @@ pub fn Limit.is_exceeded_by(self, drop: Drop) -> Bool {
 
 // Returns the drop in hundredths of a percent of the nominal voltage, rounded up.
 pub fn Limit.percent_hundredths(self, drop: Drop) -> big.Integer {
+  claim is_rounded_up(
+    result.value(),
+    100 * 100 * drop.value() * Volts(1).units,
+    @voltage.units * drop_per_volt,
+  )
+
   // Rounding never makes a bad point look good, or a good one look bad.
   claim (result.value() > @percent.units) == exceeds(drop.value(), self)
 
@@ -30,6 +40,8 @@ pub fn Limit.percent_hundredths(self, drop: Drop) -> big.Integer {
 
 // Returns the drop in hundredths of a volt, rounded up.
 pub fn volt_hundredths(drop: Drop) -> big.Integer {
+  claim is_rounded_up(result.value(), 100 * drop.value(), drop_per_volt)
+
   divide_up(drop, Drop.from_int(drop_per_volt / 100))
 }
 

@@ -149,14 +149,21 @@ fn amps_text(current: Milliamps) -> Text {
   "{tidy(with_point(big.Integer.from_i128(current), 3))} A"
 }
 
-fn volts_text(drop: Drop) -> Text { "{with_point(limits.volt_hundredths(drop), 2)} V" }
+fn volts_text(drop: Drop) -> Text {
+  claim result == fixed_point_text(limits.volt_hundredths(drop).value(), 2) + " V"
+
+  "{with_point(limits.volt_hundredths(drop), 2)} V"
+}
 
 fn percent_text(drop: Drop, limit: Limit) -> Text {
+  claim result == fixed_point_text(limit.percent_hundredths(drop).value(), 2) + "%"
+
   "{with_point(limit.percent_hundredths(drop), 2)}%"
 }
 
 fn with_point(count: big.Integer, places: Size) -> Text {
   require not count.negative
+  claim if 2 <= places <= 3 { result == fixed_point_text(count.value(), places) }
 
   digits = count.decimal().pad_start(places + 1, '0')
   "{digits[..digits.size - places]}.{digits[digits.size - places..]}"
