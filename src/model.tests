@@ -2,25 +2,75 @@
 import server/scenarios { run_command, write_file }
 import ./main
 
-// Resistances are in hundredths of an ohm per 1,000 feet. Each material goes from thin to thick.
+// Resistances are in millionths of an ohm per 1,000 feet, and ampacities in thousandths of an amp.
+// Each material goes from thin to thick.
 table Wire    | size: Str   | material: Str | resistance: Int | ampacity: Int {
-  copper_14   | "14 AWG"    | "copper"      | 307             | 15
-  copper_12   | "12 AWG"    | "copper"      | 200             | 20
-  copper_250  | "250 kcmil" | "copper"      | 5               | 255
-  aluminum_12 | "12 AWG"    | "aluminum"    | 318             | 15
-  aluminum_8  | "8 AWG"     | "aluminum"    | 128             | 40
+  copper_14   | "14 AWG"    | "copper"      | 3_070_000       | 15_000
+  copper_12   | "12 AWG"    | "copper"      | 2_000_000       | 20_000
+  copper_1_0  | "1/0 AWG"   | "copper"      | 122_047         | 52_125
+  copper_250  | "250 kcmil" | "copper"      | 50_000          | 255_000
+  aluminum_12 | "12 AWG"    | "aluminum"    | 3_180_000       | 15_000
+  aluminum_8  | "8 AWG"     | "aluminum"    | 1_280_000       | 40_000
+}
+
+// `rank` is the panel's place in the report, so the first two are the same panel.
+table Panel | written: Str | rank: Int {
+  lp_2      | "LP-2"       | 1
+  lp_2_too  | "lp-2"       | 1
+  lp_10     | "LP-10"      | 2
+  annex     | "Annex"      | 0
+}
+
+// Each foreman's clock is some hours ahead of UTC.
+table Foreman | address: Str | hours_ahead: Int {
+  al          | "al@x"       | 0
+  bo          | "bo@y"       | 5
 }
 
 type OneToThree = Int where 1 <= it <= 3
 type WholeAmps = Int where 0 <= it <= 25
-data Leg { feet: u8, wire: Wire, amps: WholeAmps }
+type Hundredths = Int where 0 <= it <= 99
+type Thousandths = Int where 0 <= it <= 999
 
-// One with no legs is unreadable.
-data Note { circuit: OneToThree, hour: OneToThree, legs: List<Leg> }
+data Leg {
+  feet: u8,
+  part_foot: Hundredths,
+  wire: Wire,
+  amps: WholeAmps,
+  part_amp: Thousandths,
+  is_named: Bool,
+}
+
+fn Leg.length(self) -> Int { Int(@feet) * 100 + @part_foot }
+fn Leg.load(self) -> Int { @amps * 1000 + @part_amp }
+
+fn Leg.name(self) -> Str {
+  if @is_named { "8 ft lights" } else { "" }
+}
+
+// What follows the legs. The last two make the email unreadable, and so does having no legs.
+type Ending = nothing | signature | quoted_reply | outlook_reply | bad_run | joined_runs
+
+data Note {
+  foreman: Foreman,
+  panel: Panel,
+  circuit: OneToThree,
+  hour: OneToThree,
+  legs: List<Leg>,
+  ending: Ending,
+}
+
+// Both are in hundredths.
+type Voltage = Int where 1 <= it <= 60_000
+type Percentage = Int where 1 <= it <= 10_000
+data Allowed { voltage: Voltage, percentage: Percentage }
+
+const bad_run = "Run: 9, 12, cu, 1 A"
+const joined_runs = "Run: 9 ft, 12, cu, 1 A, hall Run: 9 ft 12 cu 1 A"
 
 fn table_file() -> Text {
   rows = Wire.all.reversed().map(wire => {
-    "{wire.size},{wire.material},{hundredths(wire.resistance)},{wire.ampacity}\n"
+    "{wire.size},{wire.material},{figure(wire.resistance, 6)},{figure(wire.ampacity, 3)}\n"
   })
 
   "size,material,ohms_per_kft,ampacity\n" + rows.join("")
@@ -28,65 +78,106 @@ fn table_file() -> Text {
 
 fn message(note: Note) -> Text {
   runs = note.legs.map(leg => {
-    "Run: {leg.feet} ft, {leg.wire.size}, {leg.wire.material}, {leg.amps} A\n"
+    fields = "{feet(leg.length())}, {leg.wire.size}, {leg.wire.material}, {amps(leg.load())}"
+    if leg.is_named { "Run: {fields}, {leg.name()}\n" } else { "Run: {fields}\n" }
   })
 
-  "From al@x\nDate: 4 Jan 2027 0{note.hour}:00 +0000\n\nPanel: A\nCircuit: {note.circuit}\n"
-    + "{runs.join("")}\n"
+  ending = match note.ending {
+    :nothing => ""
+    :signature => "Thanks, Al"
+    :quoted_reply => "> Run: 900 ft, 12, cu, 9 A"
+    :outlook_reply => "From: Pat\nSent: Monday\nRun: 900 ft, 12, cu, 9 A"
+    :bad_run => bad_run
+    :joined_runs => joined_runs
+  }
+
+  ahead = note.foreman.hours_ahead
+  "From {note.foreman.address}\nDate: 4 Jan 2027 0{note.hour + ahead}:00 +0{ahead}00\n\n"
+    + "Panel: {note.panel.written}\nCircuit: {note.circuit}\n{runs.join("")}{ending}\n\n"
 }
 
-fn hundredths(count: Int) -> Text { "{count / 100}.{(count % 100).zero_pad(2)}" }
-fn current(legs: [Leg], at: Int) -> Int { legs[at..].sum(leg => leg.amps) }
+// Returns why the email is unreadable, and the line to blame.
+fn Note.problem(self) -> Text? {
+  match @ending {
+    :bad_run => "the length must be like 50 ft, with up to 2 decimals\n> {bad_run}"
+    :joined_runs => "the name may hold another run, which needs a line of its own\n> {joined_runs}"
+    else => if @legs.is_empty() { "no Run: line follows\n> Circuit: {@circuit}" } else { none }
+  }
+}
 
-// In units of 0.00001 V, so 3% of 120 V is 360,000.
-fn drop_at(legs: [Leg], at: Int) -> Int {
-  var total = 0
+fn fixed(count: Int, places: Int) -> Text {
+  "{count / 10.pow(places)}.{(count % 10.pow(places)).zero_pad(places)}"
+}
+
+// The same, with no more decimals than it needs.
+fn figure(count: Int, places: Int) -> Text {
+  if places == 0 { return "{count}" }
+  if count % 10 == 0 { figure(count / 10, places - 1) } else { fixed(count, places) }
+}
+
+fn feet(length: Int) -> Text { "{figure(length, 2)} ft" }
+fn amps(load: Int) -> Text { "{figure(load, 3)} A" }
+fn current(legs: [Leg], at: Int) -> Int { legs[at..].sum(leg => leg.load()) }
+
+// Hundredths of a foot, by millionths of an ohm per 1,000 feet, by thousandths of an amp.
+const one_volt: i128 = 100 * 1_000_000 * 1000 * 1000
+
+fn drop_at(legs: [Leg], at: Int) -> i128 {
+  var total: i128 = 0
   for run in 0..=at {
-    total += 2 * Int(legs[run].feet) * legs[run].wire.resistance * current(legs, run)
+    total += i128(2 * legs[run].length() * legs[run].wire.resistance) * current(legs, run)
   }
 
   total
 }
 
-fn volts(drop: Int) -> Text { "{hundredths(drop.ceil_div(1000))} V" }
-fn percent(drop: Int) -> Text { "{hundredths(drop.ceil_div(1200))}%" }
-fn title(notes: [Note], at: Int) -> Text { "Panel A, circuit {notes[at].circuit}:" }
+// Writes a fraction with two decimals, rounded up.
+fn rounded_up(top: i128, bottom: i128) -> Text { fixed(Int((100 * top + bottom - 1) / bottom), 2) }
+fn volts(drop: i128) -> Text { "{rounded_up(drop, one_volt)} V" }
+fn Allowed.full_voltage(self) -> i128 { one_volt * @voltage / 100 }
+fn Allowed.percent(self, drop: i128) -> Text { "{rounded_up(100 * drop, @full_voltage())}%" }
+fn Allowed.is_over(self, drop: i128) -> Bool { drop > @full_voltage() * @percentage / 10_000 }
+
+fn title(note: Note) -> Text { "Panel {note.panel.written}, circuit {note.circuit}:" }
 
 fn label(notes: [Note], at: Int) -> Text {
-  "email {at + 1} (al@x, 2027-01-04 0{notes[at].hour}:00 UTC)"
+  "email {at + 1} ({notes[at].foreman.address}, 2027-01-04 0{notes[at].hour}:00 UTC)"
 }
 
-fn latest(notes: [Note], circuit: Int, is_readable: Bool) -> Int? {
+fn latest(notes: [Note], panel_rank: Int, circuit: Int, is_readable: Bool) -> Int? {
   var found: Int? = none
   for hour in 1..=3 {
     for at, note in notes {
-      if note.circuit == circuit and note.hour == hour and note.legs.is_empty() != is_readable {
-        found = at
-      }
+      is_about = note.panel.rank == panel_rank and note.circuit == circuit
+      if is_about and note.hour == hour and (note.problem() is none) == is_readable { found = at }
     }
   }
 
   found
 }
 
-fn row(legs: [Leg], at: Int) -> Text {
+fn row(legs: [Leg], at: Int, allowed: Allowed) -> Text {
   leg = legs[at]
-  amps = current(legs, at)
+  total = current(legs, at)
   drop = drop_at(legs, at)
-  smallest =
-    Wire.all.first_where(wire => { wire.material == leg.wire.material and wire.ampacity >= amps })
-  flags = match (drop > 360_000, amps > leg.wire.ampacity) {
+  smallest = Wire.all.first_where(wire => {
+    wire.material == leg.wire.material and wire.ampacity >= total
+  })
+
+  flags = match (allowed.is_over(drop), total > leg.wire.ampacity) {
     (true, true) => "over, undersized"
     (true, false) => "over"
     (false, true) => "undersized"
     (false, false) => ""
   }
 
-  "{at + 1} {leg.feet} ft {leg.amps} A {amps} A {leg.wire.size} {leg.wire.material} "
-    + "{smallest?.size else "none in table"} {volts(drop)} {percent(drop)} {flags}"
+  "{at + 1} {leg.name()} {feet(leg.length())} {amps(leg.load())} {amps(total)} "
+    + "{leg.wire.size} {leg.wire.material} {smallest?.size else "none in table"} "
+    + "{volts(drop)} {allowed.percent(drop)} {flags}"
 }
 
 data Expected {
+  allowed: Allowed,
   circuits: List<Text> = [],
   to_fix: List<Text> = [],
   undersized: List<Text> = [],
@@ -95,47 +186,48 @@ data Expected {
 }
 
 fn Expected.add_circuit(edit self, notes: [Note], used: Int) {
-  legs = notes[used].legs
+  note = notes[used]
+  legs = note.legs
   var rows = List<Text>(), over = List<Int>(), hot = List<Text>()
   for at, leg in legs {
-    rows.push(row(legs, at))
-    if drop_at(legs, at) > 360_000 { over.push(at) }
+    rows.push(row(legs, at, @allowed))
+    if @allowed.is_over(drop_at(legs, at)) { over.push(at) }
     if current(legs, at) > leg.wire.ampacity {
-      hot.push("run {at + 1} carries {current(legs, at)} A on wire rated {leg.wire.ampacity} A")
+      rating = amps(leg.wire.ampacity)
+      hot.push("run {at + 1} carries {amps(current(legs, at))} on wire rated {rating}")
     }
   }
 
   verdict = if over.is_empty() { "drop within the limit" } else { "OVER THE LIMIT" }
-  var text = "{title(notes, used)} {verdict}\nFrom {label(notes, used)}\n"
-  if latest(notes, notes[used].circuit, false) is some(at) and notes[at].hour >= notes[used].hour {
+  var text = "{title(note)} {verdict}\nFrom {label(notes, used)}\n"
+  unread = latest(notes, note.panel.rank, note.circuit, false)
+  if unread is some(at) and notes[at].hour >= note.hour {
     text += "May be out of date: {label(notes, at)} couldn't be read\n"
   }
 
   text += "Run Feeds Length Load Current Conductor Smallest Drop Percent\n"
   @circuits.push(text + rows.join("\n"))
-  if not hot.is_empty() { @undersized.push("{title(notes, used)} {hot.join("; ")}") }
+  if not hot.is_empty() { @undersized.push("{title(note)} {hot.join("; ")}") }
   if over.first() is some(first) {
     worst = drop_at(legs, legs.size - 1)
-    reach = "reaching {volts(worst)} ({percent(worst)})"
-    @to_fix.push("{title(notes, used)} over the limit from run {first + 1}, {reach}")
+    reach = "reaching {volts(worst)} ({@allowed.percent(worst)})"
+    @to_fix.push("{title(note)} over the limit from run {first + 1}, {reach}")
   }
 }
 
-fn expected_for(notes: [Note]) -> Expected {
-  var expected = Expected {}
-  for circuit in 1..=3 {
-    if latest(notes, circuit, true) is some(used) { expected.add_circuit(notes, used) }
+fn expected_for(notes: [Note], allowed: Allowed) -> Expected {
+  var expected = Expected { allowed }
+  for rank in 0..=2 {
+    for circuit in 1..=3 {
+      if latest(notes, rank, circuit, true) is some(used) { expected.add_circuit(notes, used) }
+    }
   }
 
   for at, note in notes {
-    if note.legs.is_empty() {
-      expected.unreadable.push(
-        "{label(notes, at)}: no Run: line follows\n> Circuit: {note.circuit}"
-      )
-    } else if latest(notes, note.circuit, true) is some(used) and used != at {
-      expected.superseded.push(
-        "{title(notes, at)} {label(notes, at)}, replaced by email {used + 1}"
-      )
+    if note.problem() is some(problem) {
+      expected.unreadable.push("{label(notes, at)}: {problem}")
+    } else if latest(notes, note.panel.rank, note.circuit, true) is some(used) and used != at {
+      expected.superseded.push("{title(note)} {label(notes, at)}, replaced by email {used + 1}")
     }
   }
 
@@ -144,7 +236,7 @@ fn expected_for(notes: [Note]) -> Expected {
 
 fn Expected.report(self, email_count: Int) -> Text {
   """
-    Allowed drop: 3% of 120 V
+    Allowed drop: {figure(@allowed.percentage, 2)}% of {figure(@allowed.voltage, 2)} V
     Emails: {email_count} ({@circuits.size} used, {@superseded.size} superseded, {@unreadable.size} unreadable)
     {@circuits.join("\n")}
     Circuits to fix
@@ -166,14 +258,25 @@ fn without_spacing(text: Str) -> List<Text> {
   text.lines().filter(line => not line.is_blank()).map(line => line.words().list().join(" "))
 }
 
-test "the report matches the model" (notes: List<Note>) with scenarios {
-  expected = expected_for(notes)
+fn compare_with_model(notes: [Note], allowed: Allowed) {
+  expected = expected_for(notes, allowed)
   is_clean = (expected.to_fix + expected.undersized + expected.unreadable).is_empty()
+  options = "--volts {figure(allowed.voltage, 2)} --max-drop {figure(allowed.percentage, 2)}"
   scenarios.run(main.main, autostart: false, () => {
     write_file("table", table_file())
     write_file("mail", notes.map(message).join(""))
-    result = run_command("mail --table table --volts 120 --max-drop 3")
+    result = run_command("mail --table table {options}")
     expect without_spacing(result.stdout) == without_spacing(expected.report(notes.size))
     expect result.exit_code == if is_clean { 0 } else { 1 }
   })
+}
+
+test "the report matches the model" (notes: List<Note>, allowed: Allowed) with scenarios {
+  compare_with_model(notes, allowed)
+}
+
+// With one panel more emails replace each other, and at this limit circuits fall on both sides.
+test "one panel at 3% of 120 V matches the model" (notes: List<Note>) with scenarios {
+  in_one_panel = notes.map(note => Note { ..note, panel: :lp_2 })
+  compare_with_model(in_one_panel, Allowed { voltage: 12_000, percentage: 300 })
 }
