@@ -51,6 +51,18 @@ test "runs on both sides of a photo are all read" {
   expect email.reading is :readable(_, circuit) and circuit.runs.size == 2
 }
 
+test "an attachment isn't read" {
+  email = read_one(
+    "{usual_header}Content-Type: multipart/mixed; boundary=b\n\n--b\n\n{body}--b\n"
+      + "Content-Disposition: attachment; filename=old.txt\n\nRun: 9 ft, 12, cu, 1 A\n--b--\n"
+  )
+  expect email == read_one("{usual_header}\n{body}")
+}
+
+test "an email that's marked as deleted still counts" {
+  expect read_one("X-Status: D\n{usual_header}\n{body}") == read_one("{usual_header}\n{body}")
+}
+
 test "an email that may have lost some of its text is unreadable" {
   wrapped = each(
     "{multipart}--b\n\n{body}",

@@ -80,6 +80,21 @@ test "two runs on one line make an email unreadable" with scenarios {
   })
 }
 
+test "an email with no sender and no date is still listed" with scenarios {
+  with_tool(() => {
+    result = run_on(
+      circuit_1("9 ft, 12, cu, 1 A") + "From \n\nPanel: a\nCircuit: 1\nRun: 9 ft, 12, cu, 2 A\n"
+    )
+    expect result.exit_code == 1
+    expect result.stdout.contains(
+      "May be out of date: email 2 (no sender, no date) couldn't be read"
+    )
+    expect result.stdout.ends_with(
+      "  email 2 (no sender, no date): it needs a date, to tell which email is the latest\n"
+    )
+  })
+}
+
 test "an empty mailbox has nothing to act on" with scenarios {
   with_tool(() => {
     result = run_on("")

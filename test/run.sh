@@ -27,5 +27,11 @@ diff "$example/report.txt" out
 expect_exit 2 "$PROGRAM" missing "$@"
 expect_text err 'no such file or folder'
 
+# A report that can't be written mustn't pass for a whole one.
+if [ -w /dev/full ]; then
+  expect_exit 3 sh -c '"$@" > /dev/full' sh "$PROGRAM" "$example/foremen.mbox" "$@"
+  expect_text err 'the report is incomplete'
+fi
+
 expect_exit 0 "$PROGRAM" --help
 expect_text out usage
