@@ -87,8 +87,8 @@ pub fn may_be_run(text: Str) -> Bool {
 
 // A load's name may mention one part of a run, as "8 ft strip lights" does, but not two.
 fn name_may_hold_run(name: Str) -> Bool {
-  if not name.bytes.any(byte => byte.is_digit()) { return false }
   lower = name.lower_ascii()
+  if not has_two_numbers(lower) { return has_run_label(lower) }  // Each part has its own number.
   parts = [
     has_number_in(lower, length_units),
     has_number_in(lower, size_units) or has_terms(lower, [:number, :material]),
@@ -99,7 +99,15 @@ fn name_may_hold_run(name: Str) -> Bool {
 
 // As in "lights run: 200" or "200 14 cu 10".
 fn has_run_without_units(text: Str) -> Bool {
-  has_run_label(text) or has_terms(text, [:number, :material, :number])
+  has_run_label(text) or (has_two_numbers(text) and has_terms(text, [:number, :material, :number]))
+}
+
+const digits = ascii_set("0123456789")
+
+// A quick test, which spares most text the slower ones.
+fn has_two_numbers(text: Str) -> Bool {
+  first = text.bytes.find_in(digits) else return false
+  text.bytes[text.bytes.skip(first, digits)..].find_in(digits) is not none
 }
 
 // A number has to follow, so that an email can begin with "Here's the home run:".
