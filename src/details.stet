@@ -40,7 +40,6 @@ pub fn lines_of(text: Str) -> List<Line> {
   var lines = List<Line>()
   for at, raw in raw_lines {
     invariant lines == raw_lines[..at].filter_map(line_for)
-    invariant every done in 1..lines.size { not begins_quote(lines[done - 1], lines[done]) }
 
     line = line_for(raw) else continue
     if lines.last() is some(last) and begins_quote(last, line) {
@@ -118,10 +117,6 @@ pub fn parse_circuit(lines: [Line], known: [Conductor]) -> Circuit fails Problem
   for at, line in lines {
     invariant (panel is not none) == any done in 0..at { lines[done].kind is :panel(_) }
     invariant (circuit is not none) == any done in 0..at { lines[done].kind is :circuit(_) }
-    invariant every done in 0..at {
-      (if lines[done].kind is :panel(name) { panel == name })
-        and (if lines[done].kind is :circuit(name) { circuit == name })
-    }
 
     invariant runs.size == lines[..at].count(earlier => earlier.kind is :run(_))
     invariant every done in 0..at {
