@@ -13,6 +13,11 @@
   removed. The report gives the date of each email that it uses or sets aside.
 - **Can one mailbox hold several jobs?** A circuit is known by its panel and its own name alone, so
   two jobs that both have a panel LP-1 need separate mailboxes, or names like "Elm St LP-1".
+- **Should a load's name be allowed to hold any length or load?** "8 ft strip lights" and "20 A
+  receptacle" are fair names, so one such figure is allowed. But then "lights and a 10 A heater"
+  is a name too, and its 10 A isn't counted. Refusing them all would be safer, and stricter.
+- **Can runs arrive in an attachment?** Attachments aren't read, so runs in one are missed, even
+  if the email's own text gives the start of the circuit.
 
 ## Rules that must always hold
 1. A run's current is the sum of the loads at and beyond it.
@@ -51,6 +56,8 @@
   a circuit and isn't known to be older than the email in use, that circuit is marked as possibly
   out of date.
 - Every email in the file counts, even one that a mail program has marked as deleted.
-- Circuits are listed by panel and then by circuit, with 2 before 10. Emails are numbered in the
-  file's order. A load's name is cut to 30 columns.
+- The mailbox's own divisions are trusted: its `From ` lines and any Content-Length field. If a mail
+  program didn't escape such a line in an email's text, the rest is taken for another email.
+- Circuits are listed by panel and then by circuit, with 2 before 10 in a name's first number.
+  Emails are numbered in the file's order. A load's name is cut to 30 columns.
 - A table with a bad row, a conductor listed twice or no rows is refused. Other columns are ignored.

@@ -23,8 +23,8 @@ One circuit to an email, with its runs in order from the panel:
 
 A run is its one-way length in feet, its size (12, 1/0 or 250 kcmil), copper or aluminum, the load
 at its far end in amps, and an optional name with no commas. The length and the load need their
-units. A greeting, a signature and a quoted reply are ignored. A correction gives the whole circuit
-again, and the email that was sent last is used.
+units, and each run needs a line of its own. A greeting, a signature and a quoted reply are ignored.
+A correction gives the whole circuit again, and the email that was sent last is used.
 
 ## The table
 A CSV file with the columns `size`, `material`, `ohms_per_kft` (for 1,000 feet of one conductor)
@@ -32,20 +32,43 @@ and `ampacity` (in amps). [The example's](example/conductors.csv) figures are on
 use those from your own code book. A run's drop is 2 × length × resistance × current.
 
 ## What's proved
-Given the emails and the table as they were read:
+For every circuit that's checked, given the emails and the table as they were read:
 - A run's current is the sum of the loads at and beyond it. The drop at a point is the sum of the
   drops of the runs before it, with no rounding, and never decreases going away from the panel.
-- A circuit is on the list to fix exactly when the drop at some point exceeds the limit. Rounding
-  never moves a percentage across the limit.
+  Feet, amps, ohms per 1,000 feet, volts and percentages are scaled correctly.
+- A circuit is on the list to fix exactly when the drop at some point exceeds the limit.
+- A drop's volts and percentage are the exact ones, rounded up to two decimals, and are written
+  with the right digits. Rounding never moves a percentage across the limit.
 - A run is undersized exactly when its current exceeds its conductor's ampacity. The conductor
   suggested carries the current, no smaller one of that material in the table does, and one is
   suggested whenever the table has one.
-- Every email is used, superseded or unreadable. Of a circuit's readable emails only the latest is
-  used, and the circuits that are checked are exactly those of the emails that are used.
-- An email that's accepted has as many runs as `Run:` lines were found in it.
+- Every email is used, superseded or unreadable. Each circuit that has a readable email is checked
+  exactly once, with the runs of its latest one, and no other circuit is checked.
+- A circuit is marked as possibly out of date exactly when an unreadable email names it and isn't
+  known to be older than the one in use.
+- The result needs attention exactly when an email is unreadable, or one that's used has a point
+  over the limit or an undersized run.
+
+And about reading:
+- Each message that the mailbox reader gives becomes one email, in order, to the end of the file.
+- An email is only accepted if no damage was found in it and all of its text is plain.
+- Lines that aren't blank keep their order, and none is dropped before an Outlook quote begins.
+- An accepted email has one run for each `Run:` line that was found, in the same order, and each is
+  the run on its line. Its length, size, material, load and name each come from their own field,
+  and its conductor is the table's one row for that size and material.
+- An email's lines are accepted exactly when one panel and one circuit are named before the runs,
+  there's a run, each run can be read, nothing else comes between the details, and no other
+  unquoted line, nor either name, looks like a run.
 
 ## What's only tested
-Splitting the mailbox into emails, decoding them, finding their lines and dates, matching circuits'
-names, reading numbers and the table, the scale of the units, passing the figures on to the
-report and printing it, and the exit code. The whole report is compared with a separate model on
-generated mailboxes.
+- Splitting the mailbox into messages, decoding them and finding damage, reading senders and dates,
+  and matching circuits' names.
+- Telling a line's label and where an Outlook quote begins, reading numbers, sizes, materials and
+  the table's rows, and that a well-written run is accepted.
+- Whether a name or an unlabeled line looks like a run. That's a guess, whose rules are in
+  [NOTES.md](NOTES.md), so a run that's written loosely enough there can still be missed.
+- Passing the options in, laying the figures and the lists out in the report, writing lengths and
+  amps, the circuits' order, and turning the result into an exit code.
+
+The whole report and the exit code are compared with a separate model, on generated mailboxes with
+several panels and senders, fractional lengths and loads, voltages up to 600 and any limit.
