@@ -104,3 +104,9 @@ test "damage never loses an email or stops the reading" (position: u16, new_byte
   emails = read_all(concat([separator, message, "\n\n{separator}{usual_header}\n{body}"]))
   expect emails.size == 2 and emails[1].reading is :readable(_, _)
 }
+
+test "an email that a From line cuts in two isn't checked from its first half" {
+  emails =
+    read_all("{separator}{usual_header}\n{body}\nFrom - the J-box\nRun: 200 ft, 12, cu, 9 A\n")
+  expect problem_of(emails[0]) is not none
+}
