@@ -110,3 +110,17 @@ test "an email that a From line cuts in two isn't checked from its first half" {
     read_all("{separator}{usual_header}\n{body}\nFrom - the J-box\nRun: 200 ft, 12, cu, 9 A\n")
   expect problem_of(emails[0]) is not none
 }
+
+type LinePosition = Int where 0 <= it <= 5
+
+test "no lines that begin with From make a circuit lose a run" (places: List<LinePosition>) {
+  from_line = each("From ", "From al@x", "From - the J-box", "From 7:30 on 5 Jan 2027", "From here")
+  var lines = "{body}\nRun: 9 ft, 12, cu, 1 A".lines().map(line => "{line}\n")
+  for place in places { lines.insert(place, "{from_line}\n") }
+  emails =
+    read_all("{separator}{usual_header}\n{lines.join("")}\n{separator}{usual_header}\n{body}")
+  expect emails.last() == read_one("{usual_header}\n{body}")
+  for email in emails[..emails.size - 1] {
+    if email.reading is :readable(_, circuit) { expect circuit.runs.size == 2 }
+  }
+}
