@@ -33,22 +33,46 @@ pub fn read_mailbox<E>(
   claim if succeeds {
     every at, email in result {
       mbox.Reader.next.calls[at].result is some(some(message))
-        and email == read_email(message, known)
+        and mbox.Reader.next.calls[at + 1].result is some(following)
+        and email == read_email(message, may_be_the_rest(following), known)
     }
   }
 
   var reader = mbox.Reader.new(), emails = List<Email>()
   reader.max_message_bytes = system.no_limit  // One email full of photos mustn't stop the rest.
-  while reader.next(source) is some(message) { emails.push(read_email(message, known)) }
+  var upcoming = reader.next(source)
+  while upcoming.take() is some(message) {
+    invariant mbox.Reader.next.calls.size == emails.size + 1
+    invariant mbox.Reader.next.calls[emails.size].result == some(upcoming)
+    invariant every at, email in emails {
+      mbox.Reader.next.calls[at].result is some(some(done))
+        and mbox.Reader.next.calls[at + 1].result is some(following)
+        and email == read_email(done, may_be_the_rest(following), known)
+    }
+
+    upcoming = reader.next(source)
+    emails.push(read_email(message, may_be_the_rest(upcoming), known))
+  }
+
   emails
 }
 
-fn read_email(message: mbox.Message, known: [Conductor]) -> Email {
+// Some mail programs don't escape a line of text such as "From - the J-box", which then divides the
+// mailbox. What follows it has none of the marks of an email.
+fn may_be_the_rest(following: mbox.Message?) -> Bool {
+  message = following else return false
+  if message.received_at is not none { return false }
+  headers = mime.Headers.parse(message.bytes)
+  headers.get("from") is none and headers.get("date") is none
+}
+
+fn read_email(message: mbox.Message, may_be_cut: Bool, known: [Conductor]) -> Email {
   // A circuit is only read from the whole text of an undamaged email.
   claim if result.reading is :readable(date, given) {
     (whole, problems) = mime.parse(message.bytes, mime.Limits {})
     texts = whole.body_parts("text/plain")
-    problems.is_empty()
+    not may_be_cut
+      and problems.is_empty()
       and (every part in texts { is_plain(part) and part.decoded_body_strict() succeeds })
       and given == details.parse_circuit(lines_in(texts), known)
       and sent_at(whole.headers, message) == date
@@ -59,6 +83,10 @@ fn read_email(message: mbox.Message, known: [Conductor]) -> Email {
   lines = lines_in(parts)
   sent = sent_at(root.headers, message)
   reading: Reading = {
+    if may_be_cut {
+      fail Problem { reason: "the next email may be the rest of it, cut off at a From line" }
+    }
+
     require_whole_text(parts, damage)
     circuit = details.parse_circuit(lines, known)
     :readable(sent else fail date_problem(root.headers), circuit)

@@ -83,7 +83,8 @@ test "two runs on one line make an email unreadable" with scenarios {
 test "an email with no sender and no date is still listed" with scenarios {
   with_tool(() => {
     result = run_on(
-      circuit_1("9 ft, 12, cu, 1 A") + "From \n\nPanel: a\nCircuit: 1\nRun: 9 ft, 12, cu, 2 A\n"
+      circuit_1("9 ft, 12, cu, 1 A")
+        + "From \nFrom:\n\nPanel: a\nCircuit: 1\nRun: 9 ft, 12, cu, 2 A\n"
     )
     expect result.exit_code == 1
     expect result.stdout.contains(
