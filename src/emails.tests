@@ -124,3 +124,10 @@ test "no lines that begin with From make a circuit lose a run" (places: List<Lin
     if email.reading is :readable(_, circuit) { expect circuit.runs.size == 2 }
   }
 }
+
+test "a Content-Length field can't make one email swallow the next" {
+  correction =
+    "{separator}{usual_header}Content-Transfer-Encoding: base64\n\n{codec.base64(body)}\n"
+  rest = "{body}\n{correction}"
+  expect read_all("{separator}{usual_header}Content-Length: {rest.size}\n\n{rest}").size == 2
+}
