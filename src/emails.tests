@@ -131,3 +131,10 @@ test "a Content-Length field can't make one email swallow the next" {
   rest = "{body}\n{correction}"
   expect read_all("{separator}{usual_header}Content-Length: {rest.size}\n\n{rest}").size == 2
 }
+
+test "a mailbox reads the same whatever size an email says it has" {
+  text = body + each("", ">From there it's 200 ft more\n")
+  rest = "{text}\n{separator}{usual_header}\nThanks\n\n{separator}{usual_header}\n{body}"
+  expect read_all("{separator}{usual_header}Content-Length: {each(0..=rest.size)}\n\n{rest}")
+    == read_all("{separator}{usual_header}\n{rest}")
+}
