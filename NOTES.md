@@ -56,9 +56,9 @@
   a circuit and isn't known to be older than the email in use, that circuit is marked as possibly
   out of date.
 - Every email in the file counts, even one that a mail program has marked as deleted.
-- The mailbox is divided at its `From ` lines, and any Content-Length field is trusted. A piece with
-  no From or Date header, and no date on that line, may be the rest of the email before it, so both
-  are unreadable.
+- The mailbox is divided at its `From ` lines, whatever a Content-Length field says. A piece with no
+  From or Date header, and no date on that line, may be the rest of the email before it, so both are
+  unreadable.
 - Circuits are listed by panel and then by circuit, with 2 before 10 in a name's first number.
   Emails are numbered in the file's order. A load's name is cut to 30 columns.
 - A table with a bad row, a conductor listed twice or no rows is refused. Other columns are ignored.

@@ -40,6 +40,7 @@ pub fn read_mailbox<E>(
 
   var reader = mbox.Reader.new(), emails = List<Email>()
   reader.max_message_bytes = system.no_limit  // One email full of photos mustn't stop the rest.
+  reader.trusts_content_length = false        // A sender can write that field.
   var upcoming = reader.next(source)
   while upcoming.take() is some(message) {
     invariant mbox.Reader.next.calls.size == emails.size + 1
