@@ -138,3 +138,16 @@ test "a mailbox reads the same whatever size an email says it has" {
   expect read_all("{separator}{usual_header}Content-Length: {each(0..=rest.size)}\n\n{rest}")
     == read_all("{separator}{usual_header}\n{rest}")
 }
+
+fn with_second_part(kind: Str, header: Str, text: Str) -> Email {
+  read_one(
+    "{usual_header}Content-Type: multipart/{kind}; boundary=b\n\n--b\n\n{body}"
+      + "--b\n{header}\n\n{text}\n--b--\n"
+  )
+}
+
+test "a run in an attachment isn't passed over" {
+  run = "Run: 9 ft, 12, cu, 1 A"
+  email = with_second_part("mixed", "Content-Disposition: attachment; filename=old.txt", run)
+  expect problem_of(email)?.line == run
+}
