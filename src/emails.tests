@@ -151,3 +151,13 @@ test "a run in an attachment isn't passed over" {
   email = with_second_part("mixed", "Content-Disposition: attachment; filename=old.txt", run)
   expect problem_of(email)?.line == run
 }
+
+test "a Run line in any kind of text part is counted, or the email is unreadable" {
+  run = "Run: 9 ft, 12, cu, 1 A"
+  header = "Content-Type: text/{each("plain", "plain; name=r.txt", "csv", "enriched", "html")}"
+    + each("", "\nContent-Disposition: inline", "\nContent-Disposition: attachment")
+  (encoding, text) = each(("7bit", copy run), ("base64", codec.base64("The rest:\n{run}")))
+  kind = each("mixed", "related", "report", "parallel", "signed")
+  email = with_second_part(kind, "{header}\nContent-Transfer-Encoding: {encoding}", text)
+  if email.reading is :readable(_, circuit) { expect circuit.runs.size == 2 }
+}
