@@ -16,8 +16,9 @@
 - **Should a load's name be allowed to hold any length or load?** "8 ft strip lights" and "20 A
   receptacle" are fair names, so one such figure is allowed. But then "lights and a 10 A heater"
   is a name too, and its 10 A isn't counted. Refusing them all would be safer, and stricter.
-- **Can runs arrive in an attachment?** Attachments aren't read, so runs in one are missed, even
-  if the email's own text gives the start of the circuit.
+- **Can runs arrive in a photo, a PDF or a spreadsheet?** They'd be missed, even if the email's own
+  text gives the start of the circuit, and so would any in an attached email, or in an attached text
+  without `Run:`. The alternative is to refuse every email that has an attachment.
 
 ## Rules that must always hold
 1. A run's current is the sum of the loads at and beyond it.
@@ -47,7 +48,8 @@
 - Lines before or after the details that begin with > are ignored. So is everything from a `From:`
   line that's followed by a `Sent:` line, which is how Outlook quotes an earlier email.
 - Only plain text is read, and attachments aren't. An email is unreadable if it has HTML with no
-  plain version, or if its MIME structure or encoding is damaged. Then no line is shown.
+  plain version, or if its MIME structure or encoding is damaged. Then no line is shown. It's also
+  unreadable if a text that's attached to it has a `Run:` line.
 - An email that uses a conductor that isn't in the table is unreadable.
 - An email's date is its Date header, in UTC if that has no known zone, or the mailbox's date for it
   if there's no such header. One that can't be dated is unreadable. Of two with the same date, the

@@ -75,6 +75,7 @@ fn read_email(message: mbox.Message, may_be_cut: Bool, known: [Conductor]) -> Em
     not may_be_cut
       and problems.is_empty()
       and (every part in texts { is_plain(part) and part.decoded_body_strict() succeeds })
+      and attached_run(whole, texts) is none
       and given == details.parse_circuit(lines_in(texts), known)
       and sent_at(whole.headers, message) == date
   }
@@ -89,6 +90,10 @@ fn read_email(message: mbox.Message, may_be_cut: Bool, known: [Conductor]) -> Em
     }
 
     require_whole_text(parts, damage)
+    if attached_run(root, parts) is some(line) {
+      fail Problem { reason: "this run is in an attachment, which isn't read", line }
+    }
+
     circuit = details.parse_circuit(lines, known)
     :readable(sent else fail date_problem(root.headers), circuit)
   } catch problem {
@@ -114,6 +119,19 @@ fn require_whole_text(parts: [mime.Part], damage: [mime.RecoverableError]) fails
 
     _ = part.decoded_body_strict() catch e { fail Problem { reason: e.message } }
   }
+}
+
+// Returns the first Run line in an attached text that isn't also one of the email's own `texts`.
+fn attached_run(root: mime.Part, texts: [mime.Part]) -> Text? {
+  own = Set.of(texts.map(part => part.start))
+  for part in root.attachments() {
+    if own.has(part.start) or not part.headers.content_type().starts_with("text/") { continue }
+    for line in details.lines_of(part.text_lossy()) {
+      if line.kind is :run(_) { return line.text }
+    }
+  }
+
+  none
 }
 
 fn sender_of(headers: mime.Headers, message: mbox.Message) -> Text {

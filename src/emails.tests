@@ -18,6 +18,13 @@ fn read_one(message: [u8]) -> Email {
   email
 }
 
+fn with_second_part(kind: Str, header: Str, text: Str) -> Email {
+  read_one(
+    "{usual_header}Content-Type: multipart/{kind}; boundary=b\n\n--b\n\n{body}"
+      + "--b\n{header}\n\n{text}\n--b--\n"
+  )
+}
+
 fn at(timestamp: Str) -> Moment { time.parse(timestamp) else panic("that's a timestamp") }
 
 fn problem_of(email: Email) -> Problem? {
@@ -51,12 +58,17 @@ test "runs on both sides of a photo are all read" {
   expect email.reading is :readable(_, circuit) and circuit.runs.size == 2
 }
 
-test "an attachment isn't read" {
-  email = read_one(
-    "{usual_header}Content-Type: multipart/mixed; boundary=b\n\n--b\n\n{body}--b\n"
-      + "Content-Disposition: attachment; filename=old.txt\n\nRun: 9 ft, 12, cu, 1 A\n--b--\n"
+test "an attached email, or a text with no Run line, isn't read" {
+  (header, text) = each(
+    ("Content-Disposition: attachment; filename=order.txt", "Panel: LP-2\n250 ft of 12 AWG"),
+    ("Content-Type: message/rfc822", "{usual_header}\n{body}"),
   )
-  expect email == read_one("{usual_header}\n{body}")
+  expect with_second_part("mixed", header, text) == read_one("{usual_header}\n{body}")
+}
+
+test "an email's own text is read even if it has a file name" {
+  expect read_one("{usual_header}Content-Type: text/plain; name=r.txt\n\n{body}")
+    == read_one("{usual_header}\n{body}")
 }
 
 test "an email that's marked as deleted still counts" {
@@ -137,13 +149,6 @@ test "a mailbox reads the same whatever size an email says it has" {
   rest = "{text}\n{separator}{usual_header}\nThanks\n\n{separator}{usual_header}\n{body}"
   expect read_all("{separator}{usual_header}Content-Length: {each(0..=rest.size)}\n\n{rest}")
     == read_all("{separator}{usual_header}\n{rest}")
-}
-
-fn with_second_part(kind: Str, header: Str, text: Str) -> Email {
-  read_one(
-    "{usual_header}Content-Type: multipart/{kind}; boundary=b\n\n--b\n\n{body}"
-      + "--b\n{header}\n\n{text}\n--b--\n"
-  )
 }
 
 test "a run in an attachment isn't passed over" {
