@@ -93,3 +93,8 @@ test "no one mistyped character makes a run disappear" {
   circuit = parse(text.utf8_lossy()) catch _ { return }
   expect circuit.runs.size == 2
 }
+
+test "a reply from Outlook for Mac doesn't resend the details that it quotes" {
+  reply = "Which room?\n\nFrom: Al\nDate: Monday\nTo: Pat\nSubject: Hall\n\n{names}{run_line}"
+  expect refused_line(reply) == "Which room?"
+}
