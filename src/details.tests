@@ -98,3 +98,20 @@ test "a reply from Outlook for Mac doesn't resend the details that it quotes" {
   reply = "Which room?\n\nFrom: Al\nDate: Monday\nTo: Pat\nSubject: Hall\n\n{names}{run_line}"
   expect refused_line(reply) == "Which room?"
 }
+
+type HeaderLine = sent | date | to | cc | wrapped
+
+test "a reply reads the same whatever header it quotes" (between: [HeaderLine?; 4]) {
+  bold = each("", "*")
+  middle = between.filter_map(line => line).map(line => match line {
+    :sent => "{bold}Sent:{bold} Monday\n"
+    :date => "{bold}Date:{bold} Monday\n"
+    :to => "{bold}To:{bold} Pat\n"
+    :cc => "{bold}Cc:{bold} Bo\n"
+    :wrapped => "<al@example.com>\n"
+  })
+
+  header = "{bold}From:{bold} Al\n{middle.join("")}{bold}Subject:{bold} Hall\n"
+  own = each("Which room?\n", "{names}{run_line}")
+  expect lines_of("{own}\n{header}\n{names}{run_line}{run_line}") == lines_of(own)
+}
