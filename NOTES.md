@@ -46,7 +46,8 @@
   three, with `Run:` before a number, or with a material between two numbers. So does a name that's
   only a load.
 - Lines before or after the details that begin with > are ignored. So is everything from a `From:`
-  line that's followed by a `Sent:` line, which is how Outlook quotes an earlier email.
+  line that's followed by a `Sent:` line, which is how Outlook quotes an earlier email. It's the
+  same if a `Subject:` line follows before any details, unless "Forwarded message" is just above.
 - Only plain text is read, and attachments aren't. An email is unreadable if it has HTML with no
   plain version, or if its MIME structure or encoding is damaged. Then no line is shown. It's also
   unreadable if a text that's attached to it has a `Run:` line.

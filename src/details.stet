@@ -29,34 +29,34 @@ pub fn lines_of(text: Str) -> List<Line> {
   // No line is dropped or moved, and they only end early where such an email begins.
   spec written = text.trim_prefix("\u{feff}").lines().filter_map(line_for)
   claim result.is_prefix_of(written)
-  claim result.size == written.size
-    or (result.size + 1 < written.size
-      and begins_quote(written[result.size], written[result.size + 1]))
-  claim every at in 0..result.size {
-    if at + 1 < written.size { not begins_quote(written[at], written[at + 1]) }
-  }
+  claim result.size == written.size or begins_quote(written, result.size)
+  claim every at in 0..result.size { not begins_quote(written, at) }
 
-  raw_lines = text.trim_prefix("\u{feff}").lines()
-  var lines = List<Line>()
-  for at, raw in raw_lines {
-    invariant lines == raw_lines[..at].filter_map(line_for)
-
-    line = line_for(raw) else continue
-    if lines.last() is some(last) and begins_quote(last, line) {
-      _ = lines.pop()
-      break
-    }
-
-    lines.push(line)
-  }
-
+  var lines = text.trim_prefix("\u{feff}").lines().filter_map(line_for)
+  var end = 0
+  while end < lines.size and not begins_quote(lines, end) { end += 1 }
+  lines.truncate(end)
   lines
 }
 
-// Outlook doesn't mark what it quotes with >, but begins it with these two lines.
-fn begins_quote(line: Line, next: Line) -> Bool {
-  line.text.starts_with("From:") and next.text.starts_with("Sent:")
+// Outlook doesn't mark what it quotes with >, but begins it with that email's header. Gmail does
+// the same for one that it forwards, which is meant to be read, and says so on the line before.
+fn begins_quote(lines: [Line], at: Int) -> Bool {
+  require 0 <= at < lines.size
+
+  if not lines[at].is_header("From:") { return false }
+  if lines.get(at + 1) is some(next) and next.is_header("Sent:") { return true }
+  if at > 0 and lines[at - 1].text.lower_ascii().contains("forwarded message") { return false }
+  for line in lines[at + 1..] {
+    if line.is_header("Subject:") { return true }
+    if line.is_header("From:") or line.is_detail() or may_be_run(line.text) { break }
+  }
+
+  false
 }
+
+// A label that was bold may have become "*From:*".
+fn Line.is_header(self, label: Str) -> Bool { @text.trim_prefix("*").starts_with(label) }
 
 // Returns none for a blank line.
 fn line_for(raw: Str) -> Line? {

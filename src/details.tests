@@ -115,3 +115,13 @@ test "a reply reads the same whatever header it quotes" (between: [HeaderLine?; 
   own = each("Which room?\n", "{names}{run_line}")
   expect lines_of("{own}\n{header}\n{names}{run_line}{run_line}") == lines_of(own)
 }
+
+test "a From line that begins no quoted header hides nothing" {
+  above = each(
+    "---------- Forwarded message ---------\nFrom: Al\nDate: Monday\nSubject: Hall\nTo: Pat\n",
+    "From: Al\nDate: Monday\n",
+  )
+  expect parse("{above}\n{names}{run_line}") == circuit_with(1)
+  below = each("{run_line}Subject: Hall", "Rn: 9 ft\nSubject: Hall")
+  expect parse("{names}{run_line}From: the J-box\n{below}") fails Problem { .. }
+}
