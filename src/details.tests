@@ -125,3 +125,8 @@ test "a From line that begins no quoted header hides nothing" {
   below = each("{run_line}Subject: Hall", "Rn: 9 ft\nSubject: Hall")
   expect parse("{names}{run_line}From: the J-box\n{below}") fails Problem { .. }
 }
+
+test "a last run with a mistyped label and no material isn't skipped" {
+  typo = "Run 2: 200, #14, 10 A"
+  expect refused_line("{names}{run_line}{typo}") == typo
+}

@@ -80,3 +80,7 @@ test "a run without its label is noticed, and small talk isn't" {
   expect may_be_run(each("Rn: 50, 12, cu, 6", "plus 40FT more", "then 50’ on", "it's all 14 AWG"))
   expect not may_be_run(each("", "Thanks, Al", "Suite 12A, 555-0100", "At 9 a.m., Bo wrote:", "7é"))
 }
+
+test "more loads aren't taken for a name" {
+  expect parse("50 ft, 12, cu, 6 A, {each("10 A + 4 A", "10 A.")}") fails :second_load
+}
