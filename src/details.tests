@@ -130,3 +130,11 @@ test "a last run with a mistyped label and no material isn't skipped" {
   typo = "Run 2: 200, #14, 10 A"
   expect refused_line("{names}{run_line}{typo}") == typo
 }
+
+test "a last run is counted or refused, however many of its parts are mistyped" {
+  label = each("Run: ", "Run 2: ", "Run #2 ", "Run; ", "RUN ", "- Run: ", "Rn: ", "2) ", "")
+  fields = [each("200 ft", "200", "60 m"), each("12", "#12"), each("cu", "coper", ""), "10 A"]
+  line = label + fields.filter(field => not field.is_empty()).join(each(", ", ",", "; "))
+  circuit = parse("{names}{run_line}{line}{each("", ".", ", saw")}\nAl") catch _ { return }
+  expect circuit.runs.size == 2
+}

@@ -84,3 +84,10 @@ test "a run without its label is noticed, and small talk isn't" {
 test "more loads aren't taken for a name" {
   expect parse("50 ft, 12, cu, 6 A, {each("10 A + 4 A", "10 A.")}") fails :second_load
 }
+
+test "no list of loads passes for a name" (first: Load, others: List<Load>) {
+  unit = each(" A", "a", " amps")
+  loads = ([first] + others).map(load => "{load}{unit}").join(each(" + ", " and ", "/", " plus "))
+  name = each(copy loads, "{loads}.", "({loads})", "+ {loads}", "and {loads}")
+  expect parse("50 ft, 12, cu, 6 A, {name}") fails :second_load
+}
