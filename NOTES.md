@@ -40,11 +40,13 @@
 - The Panel and Circuit lines come before the runs, once each, in either order.
 - Any other text between the details makes an email unreadable. So does text before or after them
   that may be a run: a number in feet, AWG or kcmil, `Run:` before a number, or a material between
-  commas or between two numbers. The same goes for the name of a panel or a circuit.
+  commas or between two numbers. The same goes for the name of a panel or a circuit. A line also
+  may be a run if it begins with "Run" and has three numbers, or has two and then a load that's set
+  off by a comma or a semicolon.
 - A load's name may mention a length, a conductor or a load, as "8 ft strip lights" does, and that
   isn't counted. A name that may hold another run makes the email unreadable: one with two of those
   three, with `Run:` before a number, or with a material between two numbers. So does a name that's
-  only a load.
+  only loads, such as "10 A + 4 A".
 - Lines before or after the details that begin with > are ignored. So is everything from a `From:`
   line that's followed by a `Sent:` line, which is how Outlook quotes an earlier email. It's the
   same if a `Subject:` line follows before any details, unless "Forwarded message" is just above.

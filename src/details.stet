@@ -2,7 +2,7 @@
 import unicode
 import ./conductors { Conductor }
 import ./drops { Run }
-import ./run_lines { may_be_run, parse_run }
+import ./run_lines { line_may_be_run, may_be_run, parse_run }
 
 pub data CircuitName { panel: Text, circuit: Text }
 pub data Circuit { name: CircuitName, runs: List<Run> }
@@ -49,7 +49,7 @@ fn begins_quote(lines: [Line], at: Int) -> Bool {
   if at > 0 and lines[at - 1].text.lower_ascii().contains("forwarded message") { return false }
   for line in lines[at + 1..] {
     if line.is_header("Subject:") { return true }
-    if line.is_header("From:") or line.is_detail() or may_be_run(line.text) { break }
+    if line.is_header("From:") or line.is_detail() or line_may_be_run(line.text) { break }
   }
 
   false
@@ -135,7 +135,7 @@ pub fn parse_circuit(lines: [Line], known: [Conductor]) -> Circuit fails Problem
       :run(fields) =>
         panel is not none and circuit is not none and parse_run(fields, known) succeeds
       :quoted => not (first < at < last)
-      :prose => not (first < at < last or may_be_run(line.text))
+      :prose => not (first < at < last or line_may_be_run(line.text))
     }
 
     match line.kind {
@@ -152,7 +152,7 @@ pub fn parse_circuit(lines: [Line], known: [Conductor]) -> Circuit fails Problem
       :quoted | :prose if first < at < last => {
         fail line.problem("this is among the details, but isn't a Panel:, Circuit: or Run: line")
       }
-      :prose if may_be_run(line.text) => {
+      :prose if line_may_be_run(line.text) => {
         fail line.problem("this may be a run, but doesn't begin with Run:")
       }
       :quoted | :prose => {}
@@ -176,7 +176,7 @@ spec fn is_acceptable(lines: [Line], at: Int, known: [Conductor]) -> Bool {
     :circuit(name) => not (follows_circuit or name.is_empty() or may_be_run(name))
     :run(fields) => follows_panel and follows_circuit and parse_run(fields, known) succeeds
     :quoted => not is_among_details
-    :prose => not (is_among_details or may_be_run(lines[at].text))
+    :prose => not (is_among_details or line_may_be_run(lines[at].text))
   }
 }
 

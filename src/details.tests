@@ -138,3 +138,14 @@ test "a last run is counted or refused, however many of its parts are mistyped" 
   circuit = parse("{names}{run_line}{line}{each("", ".", ", saw")}\nAl") catch _ { return }
   expect circuit.runs.size == 2
 }
+
+test "small talk and names with figures in them aren't taken for runs" {
+  talk = each(
+    "12 Main St, 4A, Mobile, AL 36601",
+    "On Jan 4, 2027, 9 a.m., Bo wrote:",
+    "Run 2 is in the attic, above room 14",
+    "Circuits 12 and 14 are each on a 20 A breaker",
+  )
+  expect parse("{names}{run_line}{talk}") == circuit_with(1)
+  expect parse("Panel: LP-1\nCircuit: 1,3, 30 A\n{run_line}").name.circuit == "1,3, 30 A"
+}

@@ -40,7 +40,7 @@ pub fn parse_run(text: Str, known: [Conductor]) -> Run {
   material = material_named(fields[2].lower_ascii()) else fail RunError.bad_material
   load = parse_load(fields[3]) else fail RunError.bad_load
   name = if fields.size == 5 { fields[4] } else { "" }
-  if parse_load(name) is not none { fail RunError.second_load }
+  if is_only_loads(name) { fail RunError.second_load }
   if name_may_hold_run(name) { fail RunError.second_run }
   conductor = conductors.find(known, gauge, material) else fail RunError.not_in_table
   Run { length, conductor, load, name }
@@ -85,6 +85,30 @@ pub fn may_be_run(text: Str) -> Bool {
     or has_run_without_units(lower)
 }
 
+// A whole line is held to more than a name is, since a two-pole circuit may be "1,3, 30 A".
+pub fn line_may_be_run(line: Str) -> Bool {
+  may_be_run(line) or (has_two_numbers(line) and has_figures_of_run(line.lower_ascii()))
+}
+
+// As in "run 2: 200 14" or "200, 14, 10 a".
+fn has_figures_of_run(text: Str) -> Bool {
+  if words_in(text).first() == "run" and count_numbers(text) >= 3 { return true }
+  var numbers = 0
+  for field in text.split_in(field_separators) {
+    if numbers >= 2 and is_only_loads(field) { return true }
+    numbers += count_numbers(field)
+  }
+
+  false
+}
+
+// As in "10 A" or "10 A + 4 A".
+fn is_only_loads(text: Str) -> Bool {
+  lower = text.lower_ascii()
+  has_number_in(lower, load_units)
+    and words_in(lower).all(word => load_units.has(word) or word is "and" | "plus")
+}
+
 // A load's name may mention one part of a run, as "8 ft strip lights" does, but not two.
 fn name_may_hold_run(name: Str) -> Bool {
   lower = name.lower_ascii()
@@ -103,6 +127,15 @@ fn has_run_without_units(text: Str) -> Bool {
 }
 
 const digits = ascii_set("0123456789")
+const field_separators = ascii_set(",;")
+
+fn words_in(text: Str) -> List<Str> {
+  unicode.split_where(text, c => not unicode.is_letter(c)).filter(word => not word.is_empty())
+}
+
+fn count_numbers(text: Str) -> Int {
+  text.bytes.chunks_by(byte => byte.is_digit()).count(chunk => chunk[0].is_digit())
+}
 
 // A quick test, which spares most text the slower ones.
 fn has_two_numbers(text: Str) -> Bool {
