@@ -19,6 +19,10 @@ fn email(body: Str) -> Text {
   "From al@x Mon Jan  4 15:00:00 2027\nFrom: al@x\n\n{body}\n\n"
 }
 
+fn html_email(body: Str) -> Text {
+  email(body).replace("al@x\n", "al@x\nContent-Type: text/html\n")
+}
+
 fn circuit_1(run: Str) -> Text { email("Panel: A\nCircuit: 1\nRun: {run}") }
 
 fn run_on(mailbox: Str) -> CommandResult {
@@ -66,6 +70,17 @@ test "an unreadable correction is listed, and noted on its circuit" with scenari
       "Unreadable emails\n  {second}: the table has no conductor of that size and material\n"
         + "    > Run: 900 ft, 13, cu, 1 A\n"
     )
+  })
+}
+
+test "a correction is noted even if it's an email's second circuit, or HTML" with scenarios {
+  run = "Run: 900 ft, 12, cu, 1 A"
+  correction = each(
+    email("Panel: A\nCircuit: 2\n{run}\nCircuit: 1\n{run}"),
+    html_email("<p>Panel:&nbsp;A<br>Circuit: <b>1</b></p><p>{run}</p>"),
+  )
+  with_tool(() => {
+    expect run_on(circuit_1("9 ft, 12, cu, 1 A") + correction).stdout.contains("May be out of date")
   })
 }
 
