@@ -84,6 +84,32 @@ test "a correction is noted even if it's an email's second circuit, or HTML" wit
   })
 }
 
+type Digit = Int where 1 <= it <= 3
+data Named { panel: Digit, circuit: Digit, is_panel_first: Bool, has_run: Bool }
+
+test "an unreadable email marks just the circuits that it names" (named: List<Named>, is_html: Bool)
+    with scenarios {
+  run = "Run: 9 ft, 12, cu, 1 A"
+  blocks = named.map(each => {
+    var lines: List<Text> = ["Panel: {each.panel}", "Circuit: {each.circuit}"]
+    if not each.is_panel_first { lines.reverse() }
+    lines.push(if each.has_run { run } else { "see the drawing" })
+    lines.join("\n")
+  })
+
+  text = blocks.join("\n") + "\nRun: ?"
+  correction = if is_html { html_email(text.replace("\n", "<br>")) } else { email(text) }
+  with_tool(() => {
+    for panel in 1..=3 {
+      for circuit in 1..=3 {
+        result = run_on(email("Panel: {panel}\nCircuit: {circuit}\n{run}") + correction)
+        expect result.stdout.contains("May be out of date")
+          == named.any(each => each.panel == panel and each.circuit == circuit)
+      }
+    }
+  })
+}
+
 test "two runs on one line make an email unreadable" with scenarios {
   runs = "50 ft, 12, cu, 5 A, lights Run: 200 ft 14 cu 10 A"
   with_tool(() => {
