@@ -190,9 +190,38 @@ fn read_name(line: Line, name: Str, earlier: Text?) -> Text {
   name
 }
 
-// Returns the circuit that an email is about, even if the rest of it can't be read.
-pub fn circuit_named_in(lines: [Line]) -> CircuitName? {
-  panels = lines.filter_map(line => if line.kind is :panel(name) { name } else { none })
-  circuits = lines.filter_map(line => if line.kind is :circuit(name) { name } else { none })
-  CircuitName { panel: try panels.first(), circuit: try circuits.first() }
+// Returns the circuits that an email is about, even if the rest of it can't be read. A heading that
+// gives only a panel, or only a circuit, takes the other from the headings above it.
+pub fn circuits_named_in(lines: [Line]) -> List<CircuitName> {
+  var names = List<CircuitName>(), panel: Text? = none, circuit: Text? = none
+  for heading in headings_in(lines) {
+    panel = heading.panel else panel
+    circuit = heading.circuit else circuit
+    (some(panel_name), some(circuit_name)) = (panel, circuit) else continue
+    names.push(CircuitName { panel: panel_name, circuit: circuit_name })
+  }
+
+  names
+}
+
+// A Panel line and a Circuit line that are next to each other, in either order, or one by itself.
+data Heading { panel: Text? = none, circuit: Text? = none }
+
+fn headings_in(lines: [Line]) -> List<Heading> {
+  var headings = List<Heading>(), at = 0
+  while at < lines.size {
+    match (lines[at].kind, lines.get(at + 1)?.kind) {
+      (:panel(panel), some(:circuit(circuit))) | (:circuit(circuit), some(:panel(panel))) => {
+        headings.push(Heading { panel, circuit })
+        at += 1
+      }
+      (:panel(panel), _) => headings.push(Heading { panel })
+      (:circuit(circuit), _) => headings.push(Heading { circuit })
+      else => {}
+    }
+
+    at += 1
+  }
+
+  headings
 }

@@ -1,4 +1,5 @@
 // Reads the emails of a mailbox file: who sent each one, when, and what circuit it gives.
+import html
 import system
 import zone
 import extra/mbox
@@ -11,7 +12,7 @@ pub data Email { sender: Text, reading: Reading }
 // What's known of an unreadable email tells whether it was meant to correct another.
 pub type Reading =
   | readable(sent: Moment, circuit: Circuit)
-  | unreadable(sent: Moment?, about: CircuitName?, problem: Problem)
+  | unreadable(sent: Moment?, about: List<CircuitName>, problem: Problem)
 
 pub fn Email.sent(self) -> Moment? {
   match @reading {
@@ -97,15 +98,32 @@ fn read_email(message: mbox.Message, may_be_cut: Bool, known: [Conductor]) -> Em
     circuit = details.parse_circuit(lines, known)
     :readable(sent else fail date_problem(root.headers), circuit)
   } catch problem {
-    :unreadable(sent, details.circuit_named_in(lines), problem)
+    :unreadable(sent, details.circuits_named_in(lines), problem)
   }
 
   Email { sender: sender_of(root.headers, message), reading }
 }
 
-fn lines_in(parts: [mime.Part]) -> List<Line> {
-  details.lines_of(parts.filter(is_plain).map(part => part.text_lossy()).join("\n"))
+fn lines_in(parts: [mime.Part]) -> List<Line> { details.lines_of(parts.map(text_of).join("\n")) }
+
+// HTML is read roughly, which is enough to tell what it's about. No circuit is checked from it.
+fn text_of(part: mime.Part) -> Text {
+  source = part.text_lossy()
+  if part.headers.content_type() != "text/html" { return source }
+  var text = ""
+  for token in html.tokens(source) {
+    match token {
+      :text(piece) => text.add(piece)
+      :start(tag) if breaks_line(tag.name) => text.add("\n")
+      :end(name) if breaks_line(name) => text.add("\n")
+      else => {}
+    }
+  }
+
+  text
 }
+
+fn breaks_line(tag: Str) -> Bool { tag is "body" | "br" | "div" | "li" | "p" | "pre" | "tr" }
 
 fn is_plain(part: mime.Part) -> Bool { part.headers.content_type() == "text/plain" }
 
@@ -126,7 +144,7 @@ fn attached_run(root: mime.Part, texts: [mime.Part]) -> Text? {
   own = Set.of(texts.map(part => part.start))
   for part in root.attachments() {
     if own.has(part.start) or not part.headers.content_type().starts_with("text/") { continue }
-    for line in details.lines_of(part.text_lossy()) {
+    for line in details.lines_of(text_of(part)) {
       if line.kind is :run(_) { return line.text }
     }
   }

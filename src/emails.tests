@@ -90,7 +90,7 @@ test "an email that may have lost some of its text is unreadable" {
 test "an unreadable email keeps its date and its circuit" {
   expect read_one("{usual_header}\n{body}Run: ?\n").reading is :unreadable(sent, about, problem)
     and sent == at("2027-01-04T15:00:00Z")
-    and about == CircuitName { panel: "LP-1", circuit: "12" }
+    and about == [CircuitName { panel: "LP-1", circuit: "12" }]
     and problem.line == "Run: ?"
 }
 
@@ -165,4 +165,10 @@ test "a Run line in any kind of text part is counted, or the email is unreadable
   kind = each("mixed", "related", "report", "parallel", "signed")
   email = with_second_part(kind, "{header}\nContent-Transfer-Encoding: {encoding}", text)
   if email.reading is :readable(_, circuit) { expect circuit.runs.size == 2 }
+}
+
+test "a Run line is found among an attachment's HTML tags" {
+  header = "Content-Type: text/html\nContent-Disposition: attachment"
+  email = with_second_part("mixed", header, "<p>The rest<br><b>Run:</b> 9 ft, 12, cu, 1 A</p>")
+  expect problem_of(email)?.line == "Run: 9 ft, 12, cu, 1 A"
 }

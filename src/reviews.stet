@@ -65,11 +65,14 @@ pub fn review(mail: [Email], known: [Conductor], limit: Limit) -> Review {
         and checked.name == circuit.name
     }
 
+    invariant every checked in circuits { is_marked_rightly(checked, mail) }
     invariant every i in 0..circuits.size {
       every j in 0..i { circuits[i].name.key() != circuits[j].name.key() }
     }
 
     if decided[at] is :used and email.reading is :readable(sent, circuit) {
+      prove is_correction(correction_to(circuit.name, sent, unread), circuit.name, sent, mail)
+
       circuits.push(Checked {
         name: circuit.name,
         email: at,
@@ -119,9 +122,13 @@ spec fn is_correction(choice: Size?, name: CircuitName, sent: Moment, mail: [Ema
 
 // Whether the email is unreadable, names this circuit and isn't known to be older than `sent`.
 spec fn may_correct(email: Email, name: CircuitName, sent: Moment) -> Bool {
-  email.reading is :unreadable(date, some(about), _)
-    and about.key() == name.key()
+  email.reading is :unreadable(date, about, _)
+    and includes(about, name.key())
     and not (date is some(known_date) and known_date < sent)
+}
+
+spec fn includes(names: [CircuitName], key: CircuitKey) -> Bool {
+  any name in names { name.key() == key }
 }
 
 spec fn has_fault(runs: [Run], limit: Limit) -> Bool {
@@ -149,7 +156,7 @@ fn entry_for(email: Email) -> Entry? {
   Entry { circuit: circuit.name.key(), sent }
 }
 
-// An unreadable email that names its circuit. One with no date may be later than any other.
+// An unreadable email that names a circuit. One with no date may be later than any other.
 data Unread { email: Size, sent: Moment? }
 
 fn Unread.may_follow(self, other: Moment?) -> Bool {
@@ -158,40 +165,49 @@ fn Unread.may_follow(self, other: Moment?) -> Bool {
 }
 
 fn latest_unreadable(mail: [Email]) -> Map<CircuitKey, Unread> {
-  claim holds_latest_unreadable(result, mail, mail.size)
+  claim holds_only_unreadable(result, mail) and covers_unreadable(result, mail, mail.size)
 
   var latest = Map<CircuitKey, Unread>()
   for at, email in mail {
-    invariant holds_latest_unreadable(latest, mail, at)
+    invariant holds_only_unreadable(latest, mail) and covers_unreadable(latest, mail, at)
 
-    :unreadable(sent, some(name), _) = email.reading else continue
+    :unreadable(sent, about, _) = email.reading else continue
     unread = Unread { email: at, sent }
-    if latest.get(name.key()) is some(best) and not unread.may_follow(best.sent) { continue }
-    latest[name.key()] = unread
+    for index, name in about {
+      invariant holds_only_unreadable(latest, mail) and covers_unreadable(latest, mail, at)
+      invariant every done in 0..index {
+        latest.get(about[done].key()) is some(best) and best.may_follow(sent)
+      }
+
+      if latest.get(name.key()) is some(best) and not unread.may_follow(best.sent) { continue }
+      latest[name.key()] = unread
+    }
   }
 
   latest
 }
 
-// Whether the map has, for each circuit, the latest unreadable email among the first `count`.
-spec fn holds_latest_unreadable(
-  latest: Map<CircuitKey, Unread>,
-  mail: [Email],
-  count: Int,
-) -> Bool {
+// Whether each entry is an unreadable email that names its circuit.
+spec fn holds_only_unreadable(latest: Map<CircuitKey, Unread>, mail: [Email]) -> Bool {
+  every key, best in latest {
+    best.email < mail.size
+      and mail[best.email].reading is :unreadable(sent, about, _)
+      and includes(about, key)
+      and sent == best.sent
+  }
+}
+
+// Whether each circuit that the first `count` emails name, if unreadable, has an entry no older.
+spec fn covers_unreadable(latest: Map<CircuitKey, Unread>, mail: [Email], count: Int) -> Bool {
   require 0 <= count <= mail.size
 
-  (every key, best in latest {
-    best.email < count
-      and mail[best.email].reading is :unreadable(sent, some(name), _)
-      and name.key() == key
-      and sent == best.sent
-  })
-    and every at in 0..count {
-      if mail[at].reading is :unreadable(sent, some(name), _) {
+  every at in 0..count {
+    if mail[at].reading is :unreadable(sent, about, _) {
+      every name in about {
         latest.get(name.key()) is some(best) and best.may_follow(sent)
       }
     }
+  }
 }
 
 fn correction_to(name: CircuitName, sent: Moment, unread: Map<CircuitKey, Unread>) -> Size? {

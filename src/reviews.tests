@@ -15,7 +15,7 @@ fn readable(panel: Str, circuit: Str, hour: u8, length: Length = 10) -> Email {
 
 fn unreadable(circuit: Str, sent: Moment?) -> Email {
   name = CircuitName { panel: "A", circuit }
-  Email { sender: "al", reading: :unreadable(sent, name, Problem { reason: "smudged" }) }
+  Email { sender: "al", reading: :unreadable(sent, [name], Problem { reason: "smudged" }) }
 }
 
 fn review_of(mail: [Email]) -> Review { review(mail, [wire], Limit { voltage: 120, percent: 3 }) }
