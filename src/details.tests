@@ -149,3 +149,8 @@ test "small talk and names with figures in them aren't taken for runs" {
   expect parse("{names}{run_line}{talk}") == circuit_with(1)
   expect parse("Panel: LP-1\nCircuit: 1,3, 30 A\n{run_line}").name.circuit == "1,3, 30 A"
 }
+
+test "an invisible character doesn't make another circuit" {
+  expect parse("Panel: LP-1\u{200b}\nCircuit: 12\n{run_line}").name.key()
+    == circuit_with(1).name.key()
+}

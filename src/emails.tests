@@ -172,3 +172,10 @@ test "a Run line is found among an attachment's HTML tags" {
   email = with_second_part("mixed", header, "<p>The rest<br><b>Run:</b> 9 ft, 12, cu, 1 A</p>")
   expect problem_of(email)?.line == "Run: 9 ft, 12, cu, 1 A"
 }
+
+test "a name whose letters were lost is unreadable" {
+  header = "{usual_header}Content-Type: text/plain; charset=utf-8\n\n"
+  email =
+    read_one(concat([header, "Panel: B", [0xe2], "t\nCircuit: 12\nRun: 50 ft, 12, cu, 6 A\n"]))
+  expect problem_of(email)?.line == "Panel: B\u{fffd}t"
+}
