@@ -154,3 +154,12 @@ test "an invisible character doesn't make another circuit" {
   expect parse("Panel: LP-1\u{200b}\nCircuit: 12\n{run_line}").name.key()
     == circuit_with(1).name.key()
 }
+
+test "no invisible character changes a name's key, wherever it is" {
+  mark = each("\u{ad}", "\u{200b}", "\u{200d}", "\u{200e}", "\u{202c}", "\u{2060}", "\u{feff}")
+  name = "Elm LP-1"
+  at = each(0..=name.size)
+  pasted = "{name[..at]}{mark}{name[at..]}"
+  expect parse("Panel: {pasted}\nCircuit: {pasted}\n{run_line}").name.key()
+    == CircuitName { panel: name, circuit: name }.key()
+}
