@@ -13,6 +13,8 @@
   removed. The report gives the date of each email that it uses or sets aside.
 - **Can one mailbox hold several jobs?** A circuit is known by its panel and its own name alone, so
   two jobs that both have a panel LP-1 need separate mailboxes, or names like "Elm St LP-1".
+- **How alike must two names be?** Apart from case, they must match. So a correction for LP1, or
+  LP–1 with a dash, or circuit 01, doesn't replace LP-1 or circuit 1, and both are reported.
 - **Should a load's name be allowed to hold any length or load?** "8 ft strip lights" and "20 A
   receptacle" are fair names, so one such figure is allowed. But then "lights and a 10 A heater"
   is a name too, and its 10 A isn't counted. Refusing them all would be safer, and stricter.
@@ -36,7 +38,8 @@
 - A drop equal to the limit passes. Printed drops and percentages are rounded up to two decimals.
 - Lengths have up to 2 decimals, loads and ampacities 3, resistances 6, and the options 2. A number
   with more is refused, not rounded. A length or a load may be 0.
-- Labels, units and names are matched in any case. Otherwise names must match, so LP-1 isn't LP1.
+- Labels, units and names are matched in any case. Invisible characters in a name don't count, and
+  a panel's or a circuit's name with bytes that can't be decoded makes the email unreadable.
 - The Panel and Circuit lines come before the runs, once each, in either order.
 - Any other text between the details makes an email unreadable. So does text before or after them
   that may be a run: a number in feet, AWG or kcmil, `Run:` before a number, or a material between

@@ -11,7 +11,13 @@ pub data Circuit { name: CircuitName, runs: List<Run> }
 pub data CircuitKey { panel: Text, circuit: Text }
 
 pub fn CircuitName.key(self) -> CircuitKey {
-  CircuitKey { panel: unicode.name_key(@panel), circuit: unicode.name_key(@circuit) }
+  CircuitKey { panel: key_for(@panel), circuit: key_for(@circuit) }
+}
+
+// Text that's pasted can bring characters that nobody sees.
+fn key_for(name: Str) -> Text {
+  if name.is_ascii() { return unicode.name_key(name) }
+  unicode.name_key(unicode.split_where(name, unicode.is_default_ignorable).join(""))
 }
 
 // Why an email can't be read. `line` is none if the trouble isn't on any one line.
@@ -130,8 +136,8 @@ pub fn parse_circuit(lines: [Line], known: [Conductor]) -> Circuit fails Problem
 
     // Naming this line's verdict shows why a failure here is right.
     prove is_acceptable(lines, at, known) == match line.kind {
-      :panel(name) => not (panel is not none or name.is_empty() or may_be_run(name))
-      :circuit(name) => not (circuit is not none or name.is_empty() or may_be_run(name))
+      :panel(name) => panel is none and is_good_name(name)
+      :circuit(name) => circuit is none and is_good_name(name)
       :run(fields) =>
         panel is not none and circuit is not none and parse_run(fields, known) succeeds
       :quoted => not (first < at < last)
@@ -172,13 +178,20 @@ spec fn is_acceptable(lines: [Line], at: Int, known: [Conductor]) -> Bool {
   is_among_details = (any earlier in 0..at { lines[earlier].is_detail() })
     and any later in at + 1..lines.size { lines[later].is_detail() }
   match lines[at].kind {
-    :panel(name) => not (follows_panel or name.is_empty() or may_be_run(name))
-    :circuit(name) => not (follows_circuit or name.is_empty() or may_be_run(name))
+    :panel(name) => not follows_panel and is_good_name(name)
+    :circuit(name) => not follows_circuit and is_good_name(name)
     :run(fields) => follows_panel and follows_circuit and parse_run(fields, known) succeeds
     :quoted => not is_among_details
     :prose => not (is_among_details or line_may_be_run(lines[at].text))
   }
 }
+
+spec fn is_good_name(name: Str) -> Bool {
+  not (name.is_empty() or name.contains(undecoded) or may_be_run(name))
+}
+
+// Decoding puts this in place of any bad bytes, so it could make two names the same.
+const undecoded = "\u{fffd}"
 
 fn read_name(line: Line, name: Str, earlier: Text?) -> Text {
   if earlier is not none {
@@ -186,6 +199,7 @@ fn read_name(line: Line, name: Str, earlier: Text?) -> Text {
   }
 
   if name.is_empty() { fail line.problem("the name is missing") }
+  if name.contains(undecoded) { fail line.problem("some of the name couldn't be decoded") }
   if may_be_run(name) { fail line.problem("a run needs a line of its own") }
   name
 }
