@@ -163,3 +163,7 @@ test "no invisible character changes a name's key, wherever it is" {
   expect parse("Panel: {pasted}\nCircuit: {pasted}\n{run_line}").name.key()
     == CircuitName { panel: name, circuit: name }.key()
 }
+
+test "a panel may be named 2AL1" {
+  expect parse("Panel: 2AL1\nCircuit: 12\n{run_line}").name.panel == "2AL1"
+}
