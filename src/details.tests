@@ -167,3 +167,10 @@ test "no invisible character changes a name's key, wherever it is" {
 test "a panel may be named 2AL1" {
   expect parse("Panel: 2AL1\nCircuit: 12\n{run_line}").name.panel == "2AL1"
 }
+
+test "a tag from a drawing can name a panel, a circuit or a load" {
+  parts = [each("", "2", "LP-10"), each("AL", "CU", "L", "HA", "EM"), each("1", "12B")]
+  tag = parts.filter(part => not part.is_empty()).join(each("", "-"))
+  circuit = parse("Panel: {tag}\nCircuit: {tag}\nRun: 50 ft, 12, cu, 6 A, {tag}")
+  expect circuit.name == CircuitName { panel: tag, circuit: tag } and circuit.runs[0].name == tag
+}
