@@ -45,7 +45,7 @@
   that may be a run: a number in feet, AWG or kcmil, `Run:` before a number, or a material between
   commas or between two numbers. The same goes for the name of a panel or a circuit. A line also
   may be a run if it begins with "Run" and has three numbers, or has two and then a load that's set
-  off by a comma or a semicolon.
+  off by a comma or a semicolon. A material between the two numbers of a tag like 2AL1 doesn't count.
 - A load's name may mention a length, a conductor or a load, as "8 ft strip lights" does, and that
   isn't counted. A name that may hold another run makes the email unreadable: one with two of those
   three, with `Run:` before a number, or with a material between two numbers. So does a name that's

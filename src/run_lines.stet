@@ -123,7 +123,16 @@ fn name_may_hold_run(name: Str) -> Bool {
 
 // As in "lights run: 200" or "200 14 cu 10".
 fn has_run_without_units(text: Str) -> Bool {
-  has_run_label(text) or (has_two_numbers(text) and has_terms(text, [:number, :material, :number]))
+  has_run_label(text)
+    or (has_two_numbers(text)
+      and has_terms(text, [:number, :material, :number])
+      and not is_tag(text))
+}
+
+// As in "2al1" or "lp-2-cu-1". A run would need a third number.
+fn is_tag(text: Str) -> Bool {
+  text.bytes.all(byte => byte.is_letter() or byte.is_digit() or byte == '-')
+    and count_numbers(text) <= 2
 }
 
 const digits = ascii_set("0123456789")

@@ -91,3 +91,7 @@ test "no list of loads passes for a name" (first: Load, others: List<Load>) {
   name = each(copy loads, "{loads}.", "({loads})", "+ {loads}", "and {loads}")
   expect parse("50 ft, 12, cu, 6 A, {name}") fails :second_load
 }
+
+test "a run with no spaces doesn't pass for a tag" {
+  expect may_be_run(each("200-14-cu-10", "200ft14cu10", "200 14cu10", "14/cu/10"))
+}
