@@ -69,16 +69,28 @@ fn may_be_the_rest(following: mbox.Message?) -> Bool {
 }
 
 fn read_email(message: mbox.Message, may_be_cut: Bool, known: [Conductor]) -> Email {
-  // A circuit is only read from the whole text of an undamaged email.
-  claim if result.reading is :readable(date, given) {
+  // An email is readable exactly when it's dated, all there and gives a circuit.
+  claim (result.reading is :readable(_, _)) == {
     (whole, problems) = mime.parse(message.bytes, mime.Limits {})
     texts = whole.body_parts("text/plain")
     not may_be_cut
-      and problems.is_empty()
-      and (every part in texts { is_plain(part) and part.decoded_body_strict() succeeds })
+      and is_whole_text(texts, problems)
       and attached_run(whole, texts) is none
-      and given == details.parse_circuit(lines_in(texts), known)
-      and sent_at(whole.headers, message) == date
+      and details.parse_circuit(lines_in(texts), known) succeeds
+      and sent_at(whole.headers, message) is not none
+  }
+
+  claim if result.reading is :readable(date, given) {
+    (whole, _) = mime.parse(message.bytes, mime.Limits {})
+    sent_at(whole.headers, message) == date
+      and given == details.parse_circuit(lines_in(whole.body_parts("text/plain")), known)
+  }
+
+  // An unreadable email keeps its date and its circuits, which the out-of-date mark relies on.
+  claim if result.reading is :unreadable(date, about, _) {
+    (whole, _) = mime.parse(message.bytes, mime.Limits {})
+    date == sent_at(whole.headers, message)
+      and about == details.circuits_named_in(lines_in(whole.body_parts("text/plain")))
   }
 
   (root, damage) = mime.parse(message.bytes, mime.Limits {})
@@ -127,8 +139,15 @@ fn breaks_line(tag: Str) -> Bool { tag is "body" | "br" | "div" | "li" | "p" | "
 
 fn is_plain(part: mime.Part) -> Bool { part.headers.content_type() == "text/plain" }
 
+spec fn is_whole_text(parts: [mime.Part], damage: [mime.RecoverableError]) -> Bool {
+  damage.is_empty()
+    and every part in parts { is_plain(part) and part.decoded_body_strict() succeeds }
+}
+
 // Fails if some of the email's text may be missing, since a run could be missing with it.
 fn require_whole_text(parts: [mime.Part], damage: [mime.RecoverableError]) fails Problem {
+  claim succeeds == is_whole_text(parts, damage)
+
   if damage.first() is some(first) { fail Problem { reason: "{first}" } }
   for part in parts {
     if not is_plain(part) {
