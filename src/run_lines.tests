@@ -95,3 +95,8 @@ test "no list of loads passes for a name" (first: Load, others: List<Load>) {
 test "a run with no spaces doesn't pass for a tag" {
   expect may_be_run(each("200-14-cu-10", "200ft14cu10", "200 14cu10", "14/cu/10"))
 }
+
+test "a room's number isn't taken for loads" {
+  name = each("1A1", "2A-3", "1-2A", "101A & 102", "2A and 2B")
+  expect parse("50 ft, 12, cu, 6 A, {name}").name == name
+}
