@@ -102,11 +102,12 @@ fn has_figures_of_run(text: Str) -> Bool {
   false
 }
 
-// As in "10 A" or "10 A + 4 A".
+// As in "10 A" or "10 A + 4.5 A", but not room "2A-3", where a number has no unit.
 fn is_only_loads(text: Str) -> Bool {
   lower = text.lower_ascii()
-  has_number_in(lower, load_units)
-    and words_in(lower).all(word => load_units.has(word) or word is "and" | "plus")
+  if not has_number_in(lower, load_units) { return false }
+  units = words_in(lower).filter(word => word is not "and" | "plus")
+  units.all(word => load_units.has(word)) and count_numbers(lower.replace(".", "")) <= units.size
 }
 
 // A load's name may mention one part of a run, as "8 ft strip lights" does, but not two.
