@@ -174,3 +174,10 @@ test "a tag from a drawing can name a panel, a circuit or a load" {
   circuit = parse("Panel: {tag}\nCircuit: {tag}\nRun: 50 ft, 12, cu, 6 A, {tag}")
   expect circuit.name == CircuitName { panel: tag, circuit: tag } and circuit.runs[0].name == tag
 }
+
+test "the names found in an email grow no faster than the email" {
+  (long, short) = each(("Panel", "Circuit"), ("Circuit", "Panel"))
+  text = "{long}: {"A".repeat(5000)}\n" + "{short}: 1\n".repeat(500)
+  found = circuits_named_in(lines_of(text))
+  expect 0 < found.sum(name => name.panel.size + name.circuit.size) <= 30 * text.size
+}
