@@ -63,7 +63,7 @@
 - An unreadable email replaces nothing, and stays listed even once it's been corrected. If it names
   a circuit and isn't known to be older than the email in use, that circuit is marked as possibly
   out of date. That goes for each circuit that it names, even in HTML, but not for one that it only
-  quotes.
+  quotes, nor for one after the first whose two names come to over 250 bytes.
 - Every email in the file counts, even one that a mail program has marked as deleted.
 - The mailbox is divided at its `From ` lines, whatever a Content-Length field says. A piece with no
   From or Date header, and no date on that line, may be the rest of the email before it, so both are

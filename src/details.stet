@@ -209,14 +209,19 @@ fn read_name(line: Line, name: Str, earlier: Text?) -> Text {
 pub fn circuits_named_in(lines: [Line]) -> List<CircuitName> {
   var names = List<CircuitName>(), panel: Text? = none, circuit: Text? = none
   for heading in headings_in(lines) {
-    panel = heading.panel else panel
-    circuit = heading.circuit else circuit
+    if heading.panel is not none { panel = heading.panel }
+    if heading.circuit is not none { circuit = heading.circuit }
     (some(panel_name), some(circuit_name)) = (panel, circuit) else continue
-    names.push(CircuitName { panel: panel_name, circuit: circuit_name })
+    if names.is_empty() or panel_name.size + circuit_name.size <= max_further_name_bytes {
+      names.push(CircuitName { panel: panel_name, circuit: circuit_name })
+    }
   }
 
   names
 }
+
+// Without a limit, one huge name would be copied for each of the short ones below it.
+const max_further_name_bytes = 250
 
 // A Panel line and a Circuit line that are next to each other, in either order, or one by itself.
 data Heading { panel: Text? = none, circuit: Text? = none }
