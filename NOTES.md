@@ -1,6 +1,10 @@
 # Notes
 
 ## Open questions
+- **Should a forwarded email count?** One that's forwarded as Gmail does it is used, with the
+  forwarder's date, so forwarding an old email undoes a later correction. So does a reply from an
+  Outlook that isn't in English, since its quote isn't recognized. Refusing any email with a header
+  above its details would be safer, but then the office couldn't forward them.
 - **Should an undersized run put its circuit on the list to fix?** The spec says that a circuit is
   reported *exactly* when its drop exceeds the limit, so it doesn't. A run whose conductor can't
   carry its current is a hazard all the same, so it's listed under a heading of its own.
@@ -18,6 +22,12 @@
 - **Should a load's name be allowed to hold any length or load?** "8 ft strip lights" and "20 A
   receptacle" are fair names, so one such figure is allowed. But then "lights and a 10 A heater"
   is a name too, and its 10 A isn't counted. Refusing them all would be safer, and stricter.
+- **Should a load in the text around the runs be refused?** "Plus a 15 A heater" or "Load: 15 A"
+  below the last run is skipped, since refusing it would also refuse "it's on a 20 A breaker".
+- **Do foremen add runs inside or below the email that they quote?** Those are ignored with the
+  quote. The alternative is to refuse every reply that quotes a run.
+- **Do their mail programs wrap long lines?** Lines aren't joined again, even in format=flowed, so
+  an email is unreadable if a run other than its last was wrapped. The last may lose its name.
 - **Can runs arrive in a photo, a PDF or a spreadsheet?** They'd be missed, even if the email's own
   text gives the start of the circuit, and so would any in an attached email, or in an attached text
   without `Run:`. The alternative is to refuse every email that has an attachment.
@@ -43,9 +53,9 @@
 - The Panel and Circuit lines come before the runs, once each, in either order.
 - Any other text between the details makes an email unreadable. So does text before or after them
   that may be a run: a number in feet, AWG or kcmil, `Run:` before a number, or a material between
-  commas or between two numbers. The same goes for the name of a panel or a circuit. A line also
-  may be a run if it begins with "Run" and has three numbers, or has two and then a load that's set
-  off by a comma or a semicolon. A material between the two numbers of a tag like 2AL1 doesn't count.
+  commas or between two numbers. The same goes for the name of a panel or a circuit, though a tag
+  like 2AL1 is allowed. A line may also be a run if it begins with "Run" and has three numbers, or
+  has two and then a load that's set off by a comma or a semicolon.
 - A load's name may mention a length, a conductor or a load, as "8 ft strip lights" does, and that
   isn't counted. A name that may hold another run makes the email unreadable: one with two of those
   three, with `Run:` before a number, or with a material between two numbers. So does a name that's
@@ -64,10 +74,12 @@
   a circuit and isn't known to be older than the email in use, that circuit is marked as possibly
   out of date. That goes for each circuit that it names, even in HTML, but not for one that it only
   quotes, nor for one after the first whose two names come to over 250 bytes.
-- Every email in the file counts, even one that a mail program has marked as deleted.
+- Every email in the file counts, even one that a mail program has marked as deleted, or has put
+  there to hold its own data.
 - The mailbox is divided at its `From ` lines, whatever a Content-Length field says. A piece with no
   From or Date header, and no date on that line, may be the rest of the email before it, so both are
   unreadable.
 - Circuits are listed by panel and then by circuit, with 2 before 10 in a name's first number.
   Emails are numbered in the file's order. A load's name is cut to 30 columns.
-- A table with a bad row, a conductor listed twice or no rows is refused. Other columns are ignored.
+- A table with a bad row, a conductor listed twice or no rows is refused, and so is one that isn't
+  UTF-8 or has two columns of the same name. Other columns are ignored.

@@ -44,14 +44,15 @@ For every circuit that's checked, given the emails and the table as they were re
   suggested whenever the table has one.
 - Every email is used, superseded or unreadable. Each circuit that has a readable email is checked
   exactly once, with the runs of its latest one, and no other circuit is checked.
-- A circuit is marked as possibly out of date exactly when an unreadable email names it and isn't
-  known to be older than the one in use.
+- A circuit is marked as possibly out of date exactly when its name was found in an unreadable email
+  that isn't known to be older than the one in use. Finding the names is only tested.
 - The result needs attention exactly when an email is unreadable, or one that's used has a point
   over the limit or an undersized run.
 
 And about reading:
 - Each message that the mailbox reader gives becomes one email, in order, to the end of the file.
-- An email is only accepted if no damage was found in it and all of its text is plain.
+- An email is accepted exactly when it has a date, its lines are accepted, all of its text is plain,
+  and no damage, no attached run and no sign that it was cut short was found.
 - Lines that aren't blank keep their order, and none is dropped before an Outlook quote begins.
 - An accepted email has one run for each `Run:` line that was found, in the same order, and each is
   the run on its line. Its length, size, material, load and name each come from their own field,
@@ -61,8 +62,10 @@ And about reading:
   unquoted line, nor either name, looks like a run.
 
 ## What's only tested
-- Splitting the mailbox into messages, decoding them and finding damage, reading senders and dates,
-  and matching circuits' names.
+- Splitting the mailbox into messages, decoding them, gathering their text, finding damage, cuts and
+  attached runs, reading senders and dates, and matching circuits' names. So it's only tested that
+  every email in the *file* is accounted for.
+- Which line of an unreadable email is shown, and which circuits it names.
 - Telling a line's label and where an Outlook quote begins, reading numbers, sizes, materials and
   the table's rows, and that a well-written run is accepted.
 - Whether a name or an unlabeled line looks like a run. That's a guess, whose rules are in
