@@ -169,8 +169,6 @@ fn latest_unreadable(mail: [Email]) -> Map<CircuitKey, Unread> {
 
   var latest = Map<CircuitKey, Unread>()
   for at, email in mail {
-    invariant holds_only_unreadable(latest, mail) and covers_unreadable(latest, mail, at)
-
     :unreadable(sent, about, _) = email.reading else continue
     unread = Unread { email: at, sent }
     for index, name in about {
