@@ -7,6 +7,9 @@ const example_mailbox: [u8] = embed "../example/foremen.mbox"
 const example_report: [u8] = embed "../example/report.txt"
 const usual = "mail --table table --volts 120 --max-drop 3"
 
+const empty_lists = "\nCircuits to fix\n  none\n\nUndersized runs\n  none\n\n"
+  + "Superseded emails\n  none\n\nUnreadable emails\n"
+
 fn with_tool(scene: fn()) {
   scenarios.run(main, autostart: false, () => {
     write_file("table", example_table)
@@ -181,5 +184,102 @@ test "a reader that goes away ends the tool with 141" with scenarios {
     process = start_command(usual)
     process.close_output()
     expect process.wait_for_exit(1m) == 141
+  })
+}
+
+fn december_email(sender: Str, day: Int, body: Str, header: Str = "") -> Text {
+  weekday = ["Mon", "Tue", "Wed"][day - 14]
+  "From {sender}@example.com {weekday} Dec {day} 15:00:00 2026\nFrom: {sender}@example.com\n"
+    + "Date: {weekday}, {day} Dec 2026 15:00:00 +0000\nSubject: Hall lights\n{header}\n{body}\n"
+}
+
+fn hall_lights(feet: Int) -> Text {
+  "Panel: LP-1\nCircuit: 3\nRun: {feet} ft, 12 AWG, copper, 8 A, hall lights\n"
+}
+
+// The report on a mailbox whose second email corrects the hall lights to 140 ft.
+fn corrected_report(tally: Str, mark: Str, unreadable: Str) -> CommandResult {
+  stdout = """
+    Allowed drop: 3% of 120 V
+    Emails: {tally}
+
+    Panel LP-1, circuit 3: OVER THE LIMIT
+      From email 2 (al@example.com, 2026-12-15 15:00 UTC){mark}
+      Run  Feeds        Length  Load  Current  Conductor      Smallest    Drop  Percent
+        1  hall lights  140 ft   8 A      8 A  12 AWG copper  14 AWG    4.33 V    3.61%  over
+
+    Circuits to fix
+      Panel LP-1, circuit 3: over the limit from run 1, reaching 4.33 V (3.61%)
+
+    Undersized runs
+      none
+
+    Superseded emails
+      Panel LP-1, circuit 3: email 1 (al@example.com, 2026-12-14 15:00 UTC), replaced by email 2
+
+    Unreadable emails
+      {unreadable}
+
+    """
+  CommandResult { exit_code: 1, stdout }
+}
+
+test "a forward, or a reply from an Outlook in Spanish, doesn't undo a correction" with scenarios {
+  (sender, greeting, sign, header) = each(
+    (
+      "pat",
+      "For the file.",
+      "---------- Forwarded message ---------",
+      "From: Al <al@example.com>\nDate: Mon, Dec 14, 2026 at 3:00 PM\nSubject: Hall lights\n"
+        + "To: <office@example.com>",
+    ),
+    (
+      "bo",
+      "Which room?",
+      "De: Al <al@example.com>",
+      "Enviado el: lunes, 14 de diciembre de 2026 15:00\nPara: Bo <bo@example.com>\n"
+        + "Asunto: Hall lights",
+    ),
+  )
+  mailbox = december_email("al", 14, hall_lights(40))
+    + december_email("al", 15, hall_lights(140))
+    + december_email(sender, 16, "{greeting}\n\n{sign}\n{header}\n\n{hall_lights(40)}")
+  third = "email 3 ({sender}@example.com, 2026-12-16 15:00 UTC)"
+  with_tool(() => {
+    expect run_on(mailbox) == corrected_report(
+      "3 (1 used, 1 superseded, 1 unreadable)",
+      "\n  May be out of date: {third} couldn't be read",
+      "{third}: the details below this line may be from an earlier email\n    > {sign}",
+    )
+  })
+}
+
+test "a correction that's typed below a quote is read" with scenarios {
+  quote = hall_lights(40).lines().map(line => "> {line}\n").join("")
+  reply = "On Monday, Al <al@example.com> wrote:\n{quote}\nI measured it again.\n\n"
+  mailbox =
+    december_email("al", 14, hall_lights(40)) + december_email("al", 15, reply + hall_lights(140))
+  with_tool(() => {
+    expect run_on(mailbox) == corrected_report("2 (1 used, 1 superseded, 0 unreadable)", "", "none")
+  })
+}
+
+test "a bare address above the details is skipped, as is small talk below" with scenarios {
+  body = "You don't often get email from al@example.com.\n\n"
+    + hall_lights(40).replace("hall lights", "8 ft strip lights")
+    + "\nIt's on a 20 A breaker.\n\nAl <al@example.com>\n"
+  stdout = """
+    Allowed drop: 3% of 120 V
+    Emails: 1 (1 used, 0 superseded, 0 unreadable)
+
+    Panel LP-1, circuit 3: drop within the limit
+      From email 1 (al@example.com, 2026-12-14 15:00 UTC)
+      Run  Feeds              Length  Load  Current  Conductor      Smallest    Drop  Percent
+        1  8 ft strip lights   40 ft   8 A      8 A  12 AWG copper  14 AWG    1.24 V    1.03%
+    {empty_lists}  none
+
+    """
+  with_tool(() => {
+    expect run_on(december_email("al", 14, body)) == CommandResult { exit_code: 0, stdout }
   })
 }
