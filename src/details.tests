@@ -181,3 +181,40 @@ test "the names found in an email grow no faster than the email" {
   found = circuits_named_in(lines_of(text))
   expect 0 < found.sum(name => name.panel.size + name.circuit.size) <= 30 * text.size
 }
+
+table Above       | text: Str                                | is_sign: Bool {
+  greeting        | "Hi Pat,"                                | false
+  blank           | ""                                       | false
+  quote           | "> Which room?"                          | false
+  quoted_signs    | "> Forwarded message from Bo <bo@example.com>" | false
+  bare_address    | "Write to al@example.com"                | false
+  link            | "See the map <https://example.com/@40.1,-73.9>" | false
+  picture         | "<image001.png>"                         | false
+  comparisons     | "Keep it <3% @ the saw, and > code"      | false
+  unclosed        | "<@> <al@> <@al> <al@example.com"        | false
+  gmail           | "---------- Forwarded message ---------" | true
+  apple           | "Begin FORWARDED\u{a0}MESSAGE:"          | true
+  german          | "Von: Al <al@example.com>"               | true
+  french          | "Le 4 janv., José < josé@example.fr > a écrit :" | true
+  linked_address  | "*De:* Al <al@example.com<mailto:al@example.com>>" | true
+  second_brackets | "<External> <al@x>"                      | true
+}
+
+test "details are refused just when a sign stands above them, below any quote" (
+  above: List<Above>,
+  below: List<Above>,
+) {
+  var first_sign: Text? = none
+  for line in above {
+    if line.text.starts_with(">") { first_sign = none }
+    if line.is_sign and first_sign is none { first_sign = line.text.replace("\u{a0}", " ") }
+  }
+
+  text =
+    (above.map(line => line.text) + [names, run_line] + below.map(line => line.text)).join("\n")
+  if first_sign is none {
+    expect parse(text) == circuit_with(1)
+  } else {
+    expect refused_line(text) == first_sign
+  }
+}

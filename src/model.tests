@@ -48,6 +48,15 @@ fn Leg.name(self) -> Str {
   if @is_named { "8 ft lights" } else { "" }
 }
 
+// What comes before the details. The last two may begin an earlier email, so it's unreadable.
+table Opening   | text: Str {
+  nothing       | ""
+  bare_address  | "Write to al@x"
+  below_a_quote | "Pat <pat@x> wrote:\n> Is it 900 ft?\nNo."
+  forward       | "--- Forwarded message ---\nFrom: Al <al@x>\nSubject: Hall"
+  foreign_reply | "De: Al <al@x>\nAsunto: Hall"
+}
+
 // What follows the legs. The last two make the email unreadable, and so does having no legs.
 type Ending = nothing | signature | quoted_reply | outlook_reply | bad_run | joined_runs
 
@@ -56,6 +65,7 @@ data Note {
   panel: Panel,
   circuit: OneToThree,
   hour: OneToThree,
+  opening: Opening,
   legs: List<Leg>,
   ending: Ending,
 }
@@ -93,11 +103,16 @@ fn message(note: Note) -> Text {
 
   ahead = note.foreman.hours_ahead
   "From {note.foreman.address}\nDate: 4 Jan 2027 0{note.hour + ahead}:00 +0{ahead}00\n\n"
+    + "{note.opening.text}\n"
     + "Panel: {note.panel.written}\nCircuit: {note.circuit}\n{runs.join("")}{ending}\n\n"
 }
 
 // Returns why the email is unreadable, and the line to blame.
 fn Note.problem(self) -> Text? {
+  if @opening is :forward | :foreign_reply {
+    return "the details below this line may be from an earlier email\n> {@opening.text.lines()[0]}"
+  }
+
   match @ending {
     :bad_run => "the length must be like 50 ft, with up to 2 decimals\n> {bad_run}"
     :joined_runs => "the name may hold another run, which needs a line of its own\n> {joined_runs}"
@@ -279,4 +294,13 @@ test "the report matches the model" (notes: List<Note>, allowed: Allowed) with s
 test "one panel at 3% of 120 V matches the model" (notes: List<Note>) with scenarios {
   in_one_panel = notes.map(note => Note { ..note, panel: :lp_2 })
   compare_with_model(in_one_panel, Allowed { voltage: 12_000, percentage: 300 })
+}
+
+// So many openings and endings make an email unreadable that few circuits would be checked.
+test "emails with only their details match the model" (notes: List<Note>, allowed: Allowed)
+    with scenarios {
+  compare_with_model(
+    notes.map(note => Note { ..note, opening: :nothing, ending: :nothing }),
+    allowed,
+  )
 }
