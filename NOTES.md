@@ -1,10 +1,6 @@
 # Notes
 
 ## Open questions
-- **Should a forwarded email count?** One that's forwarded as Gmail does it is used, with the
-  forwarder's date, so forwarding an old email undoes a later correction. So does a reply from an
-  Outlook that isn't in English, since its quote isn't recognized. Refusing any email with a header
-  above its details would be safer, but then the office couldn't forward them.
 - **Should an undersized run put its circuit on the list to fix?** The spec says that a circuit is
   reported *exactly* when its drop exceeds the limit, so it doesn't. A run whose conductor can't
   carry its current is a hazard all the same, so it's listed under a heading of its own.
@@ -43,6 +39,9 @@
 6. A circuit is checked once, from the latest email about it that could be read.
 7. A circuit is never checked from part of an email: one run that can't be read makes the whole
    email unreadable.
+8. An email with a sign of a forward or a quote above its details never replaces another. A sign is
+   a line that says "forwarded message", in any case, or has an email address in angle brackets,
+   with no line that begins with > from there to the details.
 
 ## Other rules
 - A drop equal to the limit passes. Printed drops and percentages are rounded up to two decimals.
@@ -63,13 +62,16 @@
 - Lines before or after the details that begin with > are ignored. So is everything from a `From:`
   line that's followed by a `Sent:` line, which is how Outlook quotes an earlier email. It's the
   same if a `Subject:` line follows before any details, unless "Forwarded message" is just above.
+- An email with a sign of a forward or a quote (rule 8) is unreadable, and its first sign is shown,
+  ahead of any other wrong line in its text. An address is one word with an @ inside it, other than
+  a web link, and may have spaces around it. A bare address is no sign, nor is one below the details.
 - Only plain text is read, and attachments aren't. An email is unreadable if it has HTML with no
   plain version, or if its MIME structure or encoding is damaged. Then no line is shown. It's also
   unreadable if a text that's attached to it has a `Run:` line.
 - An email that uses a conductor that isn't in the table is unreadable.
 - An email's date is its Date header, in UTC if that has no known zone, or the mailbox's date for it
   if there's no such header. One that can't be dated is unreadable. Of two with the same date, the
-  one further down the file is later. A forwarded email has the forwarder's address and date.
+  one further down the file is later.
 - An unreadable email replaces nothing, and stays listed even once it's been corrected. If it names
   a circuit and isn't known to be older than the email in use, that circuit is marked as possibly
   out of date. That goes for each circuit that it names, even in HTML, but not for one that it only

@@ -26,6 +26,13 @@ at its far end in amps, and an optional name with no commas. The length and the 
 units, and each run needs a line of its own. A greeting, a signature and a quoted reply are ignored.
 A correction gives the whole circuit again, and the email that was sent last is used.
 
+## What the office should know
+Save the foreman's own email, and not a forward of it, since old details that are sent again would
+undo his correction. So an email is listed as unreadable if a line above its details says "forwarded
+message" or has an address in angle brackets, like `<al@example.com>`. Only the lines below any `>`
+quote count, so he can still type a correction under one. **A quote with none of these signs is
+still read as new details,** unless it's marked with `>` or has an English Outlook's heading.
+
 ## The table
 A CSV file with the columns `size`, `material`, `ohms_per_kft` (for 1,000 feet of one conductor)
 and `ampacity` (in amps). [The example's](example/conductors.csv) figures are only a sample, so
@@ -58,16 +65,18 @@ And about reading:
   the run on its line. Its length, size, material, load and name each come from their own field,
   and its conductor is the table's one row for that size and material.
 - An email's lines are accepted exactly when one panel and one circuit are named before the runs,
-  there's a run, each run can be read, nothing else comes between the details, and no other
-  unquoted line, nor either name, looks like a run.
+  there's a run, each run can be read, nothing else comes between the details, no other unquoted
+  line, nor either name, looks like a run, and no sign of a forward or a quote was found between the
+  details and the nearest `>` line above them, or the start.
 
 ## What's only tested
 - Splitting the mailbox into messages, decoding them, gathering their text, finding damage, cuts and
   attached runs, reading senders and dates, and matching circuits' names. So it's only tested that
   every email in the *file* is accounted for.
 - Which line of an unreadable email is shown, and which circuits it names.
-- Telling a line's label and where an Outlook quote begins, reading numbers, sizes, materials and
-  the table's rows, and that a well-written run is accepted.
+- Telling a line's label, whether it's a sign of a forward or a quote, and where an Outlook quote
+  begins. Reading numbers, sizes, materials and the table's rows, and that a well-written run is
+  accepted.
 - Whether a name or an unlabeled line looks like a run. That's a guess, whose rules are in
   [NOTES.md](NOTES.md), so a run that's written loosely enough there can still be missed.
 - Passing the options in, laying the figures and the lists out in the report, writing lengths and

@@ -46,13 +46,14 @@ pub fn lines_of(text: Str) -> List<Line> {
 }
 
 // Outlook doesn't mark what it quotes with >, but begins it with that email's header. Gmail does
-// the same for one that it forwards, which is meant to be read, and says so on the line before.
+// the same for one that it forwards, and says so on the line before. That one is kept, so that the
+// forward is refused and its circuit is marked.
 fn begins_quote(lines: [Line], at: Int) -> Bool {
   require 0 <= at < lines.size
 
   if not lines[at].is_header("From:") { return false }
   if lines.get(at + 1) is some(next) and next.is_header("Sent:") { return true }
-  if at > 0 and lines[at - 1].text.lower_ascii().contains("forwarded message") { return false }
+  if at > 0 and lines[at - 1].says_forwarded() { return false }
   for line in lines[at + 1..] {
     if line.is_header("Subject:") { return true }
     if line.is_header("From:") or line.is_detail() or line_may_be_run(line.text) { break }
@@ -63,6 +64,22 @@ fn begins_quote(lines: [Line], at: Int) -> Bool {
 
 // A label that was bold may have become "*From:*".
 fn Line.is_header(self, label: Str) -> Bool { @text.trim_prefix("*").starts_with(label) }
+
+fn Line.says_forwarded(self) -> Bool { @text.lower_ascii().contains("forwarded message") }
+
+// A quote's header is in its sender's language, but it usually has an address like <al@x>.
+fn Line.may_begin_earlier_email(self) -> Bool { @says_forwarded() or has_bracketed_address(@text) }
+
+fn has_bracketed_address(text: Str) -> Bool {
+  (_, some(rest)) = text.cut('<') else return false
+  rest.split('<').any(piece => piece.cut('>') is (inside, some(_)) and is_address(inside.trim()))
+}
+
+// Plain text puts a web link in angle brackets too, and that may have an @.
+fn is_address(text: Str) -> Bool {
+  (user, some(host)) = text.cut('@') else return false
+  not (user.is_empty() or host.is_empty() or text.has(' ') or user.contains("://"))
+}
 
 // Returns none for a blank line.
 fn line_for(raw: Str) -> Line? {
@@ -81,8 +98,9 @@ fn kind_of(line: Str) -> Kind {
   }
 }
 
-// Reads one Panel line, one Circuit line and the Run lines after them. It fails with the first line
-// that's wrong. Other text may come before and after, unless it might be a run.
+// Reads one Panel line, one Circuit line and the Run lines after them. Other text may come before
+// and after, unless it might be a run. It fails with any sign that the details are an earlier
+// email's, or else with the first line that's wrong.
 pub fn parse_circuit(lines: [Line], known: [Conductor]) -> Circuit fails Problem {
   // No Run line is skipped.
   claim if succeeds {
@@ -109,15 +127,20 @@ pub fn parse_circuit(lines: [Line], known: [Conductor]) -> Circuit fails Problem
     }
   }
 
-  // An email is accepted exactly when nothing in it is out of place and each run can be read.
+  // An email is accepted exactly when nothing in it is out of place, each run can be read, and
+  // there's no sign that the details are an earlier email's.
   claim succeeds
-    == (lines.any(line => line.kind is :run(_))
-      and every at in 0..lines.size { is_acceptable(lines, at, known) })
+    == (lines.any(line => line.kind is :run(_)) and every at in 0..lines.size {
+      is_acceptable(lines, at, known) and not casts_doubt(lines, at)
+    })
 
   no_details = "there are no Panel:, Circuit: or Run: lines"
   first = lines.find_where(line => line.is_detail())
     else fail Problem { reason: no_details, line: lines.first()?.text }
   last = lines.find_last_where(line => line.is_detail()) else panic("there's a first")
+  if sign_of_earlier_email(lines) is some(sign) {
+    fail lines[sign].problem("the details below this line may be from an earlier email")
+  }
 
   var panel: Text? = none, circuit: Text? = none, runs = List<Run>()
   for at, line in lines {
@@ -168,6 +191,40 @@ pub fn parse_circuit(lines: [Line], known: [Conductor]) -> Circuit fails Problem
   if runs.is_empty() { fail lines[last].problem("no Run: line follows") }
   (some(panel_name), some(circuit_name)) = (panel, circuit) else panic("both come before a run")
   Circuit { name: CircuitName { panel: panel_name, circuit: circuit_name }, runs }
+}
+
+// Returns the first sign that the details are an earlier email's. One that's above a > quote
+// belongs to that quote.
+fn sign_of_earlier_email(lines: [Line]) -> Size? {
+  claim match result {
+    some(sign) => sign < lines.size
+      and casts_doubt(lines, sign)
+      and every at in 0..sign { not casts_doubt(lines, at) }
+    none => every at in 0..lines.size { not casts_doubt(lines, at) }
+  }
+
+  first = try lines.find_where(line => line.is_detail())
+  start = if lines[..first].find_last_where(line => line.kind is :quoted) is some(quote) {
+    quote + 1
+  } else {
+    0
+  }
+
+  for at in start..first {
+    if lines[at].may_begin_earlier_email() { return at }
+  }
+
+  none
+}
+
+// Whether the line is such a sign, and above the details, with no quoted line from it to them.
+spec fn casts_doubt(lines: [Line], at: Int) -> Bool {
+  require 0 <= at < lines.size
+
+  lines[at].may_begin_earlier_email()
+    and lines.find_where(line => line.is_detail()) is some(first)
+    and at < first
+    and every between in at..first { lines[between].kind is not :quoted }
 }
 
 spec fn is_acceptable(lines: [Line], at: Int, known: [Conductor]) -> Bool {

@@ -117,11 +117,10 @@ test "a reply reads the same whatever header it quotes" (between: [HeaderLine?; 
 }
 
 test "a From line that begins no quoted header hides nothing" {
-  above = each(
-    "---------- Forwarded message ---------\nFrom: Al\nDate: Monday\nSubject: Hall\nTo: Pat\n",
-    "From: Al\nDate: Monday\n",
-  )
-  expect parse("{above}\n{names}{run_line}") == circuit_with(1)
+  expect parse("From: Al\nDate: Monday\n\n{names}{run_line}") == circuit_with(1)
+  forward =
+    "---------- Forwarded message ---------\nFrom: Al\nDate: Monday\nSubject: Hall\nTo: Pat\n"
+  expect circuits_named_in(lines_of("{forward}\n{names}{run_line}")) == [circuit_with(1).name]
   below = each("{run_line}Subject: Hall", "Rn: 9 ft\nSubject: Hall")
   expect parse("{names}{run_line}From: the J-box\n{below}") fails Problem { .. }
 }
