@@ -1,4 +1,5 @@
 // These tests run the real main on a simulated machine.
+import codec
 import extra/mbox
 import server/scenarios { CommandResult, run_command, start_command, write_file }
 
@@ -281,5 +282,31 @@ test "a bare address above the details is skipped, as is small talk below" with 
     """
   with_tool(() => {
     expect run_on(december_email("al", 14, body)) == CommandResult { exit_code: 0, stdout }
+  })
+}
+
+test "an email doesn't vanish where two mailboxes were joined" with scenarios {
+  encoded = "MIME-Version: 1.0\nContent-Type: text/plain\nContent-Transfer-Encoding: base64\n"
+  correction = each(
+    december_email("al", 15, hall_lights(140)),
+    december_email("al", 15, "{codec.base64(hall_lights(140))}\n", encoded),
+  )
+  mailbox = december_email("al", 14, hall_lights(40))
+    + "Thanks, Al{correction}"
+    + december_email("bo", 16, hall_lights(50).replace("Circuit: 3", "Circuit: 5"))
+  stdout = """
+    Allowed drop: 3% of 120 V
+    Emails: 2 (1 used, 0 superseded, 1 unreadable)
+
+    Panel LP-1, circuit 5: drop within the limit
+      From email 2 (bo@example.com, 2026-12-16 15:00 UTC)
+      Run  Feeds        Length  Load  Current  Conductor      Smallest    Drop  Percent
+        1  hall lights   50 ft   8 A      8 A  12 AWG copper  14 AWG    1.55 V    1.29%
+    {empty_lists}  email 1 (al@example.com, 2026-12-14 15:00 UTC): another email may be joined to it on this line
+        > Thanks, AlFrom al@example.com Tue Dec 15 15:00:00 2026
+
+    """
+  with_tool(() => {
+    expect run_on(mailbox) == CommandResult { exit_code: 1, stdout }
   })
 }
