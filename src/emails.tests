@@ -191,3 +191,60 @@ test "names that differ in a byte are never taken for one circuit" {
 
   if keys is [one, other] { expect one != other }
 }
+
+const joined_reason = "another email may be joined to it on this line"
+
+// The cut may be in the separator, the header, the text, an attachment or a boundary.
+test "wherever a mailbox ends, the email that's added to it is read or its line is shown" {
+  whole = each("", "\n", "{separator}{usual_header}\n{body}\n")
+    + "{separator}{usual_header}Content-Type: multipart/mixed; boundary=b\n\n--b\n\n{body}From Al\n"
+    + "--b\nContent-Type: image/png\nContent-Transfer-Encoding: base64\n\nUE5H\n--b--\n"
+  start = whole.bytes.find_last_bytes(separator) else panic("it has a separator")
+  first = whole[..each(start + "From ".size..=whole.size)]
+  added = "From bo@x Thu Jan  7 08:00:00 2027"
+  emails = read_all("{first}{added}\nFrom: bo@x\n\n{body}")
+  last = emails[emails.size - 1]
+  if first.ends_with("\n") {
+    expect emails.size == read_all(first).size + 1 and last.reading is :readable(_, _)
+  } else {
+    line = first.lines()[first.lines().size - 1] + added
+    expect problem_of(last) == Problem { reason: joined_reason, line }
+    expect emails.size <= read_all(first).size
+  }
+}
+
+test "any dated separator is noticed, after any text" {
+  ending = each(
+    "From - Thu Jan 07 08:00:00 2027",
+    "From 17@xxx Thu Jan 07 08:00:00 +0000 2027",
+    "From MAILER-DAEMON Thu Jan  7 08:00:00 2027 -0500",
+    "From bo@x Thu Jan  7 08:00:00 EST 2027",
+    "From bo@x Thu Jan  7 08:00 2027",
+    "From bo@x Thu, 7 Jan 2027 08:00:00 GMT",
+  )
+  line = each("Thanks", "> Al", "From Al", "From the roof, ", "José", "\u{feff}", " ") + ending
+  text = "{separator}{usual_header}\n{body}{line}\nFrom: bo@x\nSubject: Hall\n\n{body}"
+  expect read_all(text.replace("\n", each("\n", "\r\n"))).map(problem_of)
+    == [Problem { reason: joined_reason, line: line.trim() }]
+}
+
+test "a join is the reason that's given, whatever else is wrong" {
+  line = "Thanks, Al{separator.trim()}"
+  message = each(
+    "{usual_header}\n{body}{line}\nFrom - the J-box\n",
+    "{usual_header}\nForwarded message\n{body}Run: ?\n{line}",
+    "Date: soon\nContent-Type: text/html\n\n{line}\n",
+  )
+  expect problem_of(read_all("{separator}{message}")[0]) == Problem { reason: joined_reason, line }
+}
+
+test "a separator that's quoted, undated or inside a sentence is no join" {
+  line = each(
+    each(">", ">>", "> ", "> > ") + separator.trim(),
+    "Sent From al@x",
+    "Sent From al@x 7 Jan 2027",
+    "Power is off. From 7:30 on 5 Jan 2027",
+    "It has {separator.trim()} on top",
+  )
+  expect read_one("{usual_header}\n{body}{line}\n") == read_one("{usual_header}\n{body}")
+}

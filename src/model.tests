@@ -57,8 +57,15 @@ table Opening   | text: Str {
   foreign_reply | "De: Al <al@x>\nAsunto: Hall"
 }
 
-// What follows the legs. The last two make the email unreadable, and so does having no legs.
-type Ending = nothing | signature | quoted_reply | outlook_reply | bad_run | joined_runs
+// What follows the legs. Those from bad_run on make the email unreadable, as does having no legs.
+type Ending =
+  | nothing
+  | signature
+  | quoted_reply
+  | outlook_reply
+  | bad_run
+  | joined_runs
+  | joined_email
 
 data Note {
   foreman: Foreman,
@@ -77,6 +84,7 @@ data Allowed { voltage: Voltage, percentage: Percentage }
 
 const bad_run = "Run: 9, 12, cu, 1 A"
 const joined_runs = "Run: 9 ft, 12, cu, 1 A, hall Run: 9 ft 12 cu 1 A"
+const joined_line = "Thanks, AlFrom bo@y Mon Jan 4 09:00:00 2027"
 
 fn table_file() -> Text {
   rows = Wire.all.reversed().map(wire => {
@@ -99,6 +107,7 @@ fn message(note: Note) -> Text {
     :outlook_reply => "From: Pat\nSent: Monday\nRun: 900 ft, 12, cu, 9 A"
     :bad_run => bad_run
     :joined_runs => joined_runs
+    :joined_email => "{joined_line}\nFrom: bo@y\nSubject: Hall\n\nRun: 900 ft, 12, cu, 9 A"
   }
 
   ahead = note.foreman.hours_ahead
@@ -109,6 +118,10 @@ fn message(note: Note) -> Text {
 
 // Returns why the email is unreadable, and the line to blame.
 fn Note.problem(self) -> Text? {
+  if @ending is :joined_email {
+    return "another email may be joined to it on this line\n> {joined_line}"
+  }
+
   if @opening is :forward | :foreign_reply {
     return "the details below this line may be from an earlier email\n> {@opening.text.lines()[0]}"
   }
