@@ -81,6 +81,10 @@
 - The mailbox is divided at its `From ` lines, whatever a Content-Length field says. A piece with no
   From or Date header, and no date on that line, may be the rest of the email before it, so both are
   unreadable.
+- If a line of the file ends in a dated separator, after text other than > marks and their spaces,
+  two mailboxes may have been joined there. The email that holds the line is unreadable, for that
+  reason before any other, and the two count as one. That goes for a line in a header or an
+  attachment too, and for one that itself begins with From. It's shown with its spacing kept.
 - Circuits are listed by panel and then by circuit, with 2 before 10 in a name's first number.
   Emails are numbered in the file's order. A load's name is cut to 30 columns.
 - A table with a bad row, a conductor listed twice or no rows is refused, and so is one that isn't

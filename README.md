@@ -33,6 +33,9 @@ message" or has an address in angle brackets, like `<al@example.com>`. Only the 
 quote count, so he can still type a correction under one. **A quote with none of these signs is
 still read as new details,** unless it's marked with `>` or has an English Outlook's heading.
 
+If you join two mailbox files, the first has to end with a newline. Otherwise the two emails at the
+join are listed as one unreadable email, with the line to break before its `From `.
+
 ## The table
 A CSV file with the columns `size`, `material`, `ohms_per_kft` (for 1,000 feet of one conductor)
 and `ampacity` (in amps). [The example's](example/conductors.csv) figures are only a sample, so
@@ -59,7 +62,7 @@ For every circuit that's checked, given the emails and the table as they were re
 And about reading:
 - Each message that the mailbox reader gives becomes one email, in order, to the end of the file.
 - An email is accepted exactly when it has a date, its lines are accepted, all of its text is plain,
-  and no damage, no attached run and no sign that it was cut short was found.
+  and no damage, no attached run and no sign that it was cut short or joined to another was found.
 - Lines that aren't blank keep their order, and none is dropped before an Outlook quote begins.
 - An accepted email has one run for each `Run:` line that was found, in the same order, and each is
   the run on its line. Its length, size, material, load and name each come from their own field,
@@ -70,9 +73,9 @@ And about reading:
   details and the nearest `>` line above them, or the start.
 
 ## What's only tested
-- Splitting the mailbox into messages, decoding them, gathering their text, finding damage, cuts and
-  attached runs, reading senders and dates, and matching circuits' names. So it's only tested that
-  every email in the *file* is accounted for.
+- Splitting the mailbox into messages, decoding them, gathering their text, finding damage, cuts,
+  joins and attached runs, reading senders and dates, and matching circuits' names. So it's only
+  tested that every email in the *file* is accounted for.
 - Which line of an unreadable email is shown, and which circuits it names.
 - Telling a line's label, whether it's a sign of a forward or a quote, and where an Outlook quote
   begins. Reading numbers, sizes, materials and the table's rows, and that a well-written run is

@@ -6,6 +6,7 @@ import extra/mbox
 import extra/mime
 import ./conductors { Conductor }
 import ./details { Circuit, CircuitName, Line, Problem }
+import ./joins
 
 pub data Email { sender: Text, reading: Reading }
 
@@ -39,10 +40,10 @@ pub fn read_mailbox<E>(
     }
   }
 
-  var reader = mbox.Reader.new(), emails = List<Email>()
+  var reader = mbox.Reader.new(), escaper = joins.Escaper.new(), emails = List<Email>()
   reader.max_message_bytes = system.no_limit  // One email full of photos mustn't stop the rest.
   reader.trusts_content_length = false        // A sender can write that field.
-  var upcoming = reader.next(source)
+  var upcoming = reader.next(() => escaper.next(source))
   while upcoming.take() is some(message) {
     invariant mbox.Reader.next.calls.size == emails.size + 1
     invariant mbox.Reader.next.calls[emails.size].result == some(upcoming)
@@ -52,7 +53,7 @@ pub fn read_mailbox<E>(
         and email == read_email(done, may_be_the_rest(following), known)
     }
 
-    upcoming = reader.next(source)
+    upcoming = reader.next(() => escaper.next(source))
     emails.push(read_email(message, may_be_the_rest(upcoming), known))
   }
 
@@ -69,11 +70,12 @@ fn may_be_the_rest(following: mbox.Message?) -> Bool {
 }
 
 fn read_email(message: mbox.Message, may_be_cut: Bool, known: [Conductor]) -> Email {
-  // An email is readable exactly when it's dated, all there and gives a circuit.
+  // An email is readable exactly when it's dated, all there, by itself and gives a circuit.
   claim (result.reading is :readable(_, _)) == {
     (whole, problems) = mime.parse(message.bytes, mime.Limits {})
     texts = whole.body_parts("text/plain")
-    not may_be_cut
+    joins.joined_line(message.bytes) is none
+      and not may_be_cut
       and is_whole_text(texts, problems)
       and attached_run(whole, texts) is none
       and details.parse_circuit(lines_in(texts), known) succeeds
@@ -98,6 +100,10 @@ fn read_email(message: mbox.Message, may_be_cut: Bool, known: [Conductor]) -> Em
   lines = lines_in(parts)
   sent = sent_at(root.headers, message)
   reading: Reading = {
+    if joins.joined_line(message.bytes) is some(line) {
+      fail Problem { reason: "another email may be joined to it on this line", line }
+    }
+
     if may_be_cut {
       fail Problem { reason: "the next email may be the rest of it, cut off at a From line" }
     }

@@ -207,9 +207,9 @@ test "wherever a mailbox ends, the email that's added to it is read or its line 
   if first.ends_with("\n") {
     expect emails.size == read_all(first).size + 1 and last.reading is :readable(_, _)
   } else {
-    line = first.lines()[first.lines().size - 1] + added
-    expect problem_of(last) == Problem { reason: joined_reason, line }
-    expect emails.size <= read_all(first).size
+    line = first.lines()[first.lines().size - 1]
+    expect problem_of(last) == Problem { reason: joined_reason, line: line + added }
+    expect emails.size == max(1, read_all(first.trim_suffix(line)).size)
   }
 }
 
