@@ -310,3 +310,17 @@ test "an email doesn't vanish where two mailboxes were joined" with scenarios {
     expect run_on(mailbox) == CommandResult { exit_code: 1, stdout }
   })
 }
+
+fn unreadable_report(day: Int, reason: Str, line: Str) -> CommandResult {
+  stdout =
+    "Allowed drop: 3% of 120 V\nEmails: 1 (0 used, 0 superseded, 1 unreadable)\n{empty_lists}"
+      + "  email 1 (al@example.com, 2026-12-{day} 15:00 UTC): {reason}\n    > {line}\n"
+  CommandResult { exit_code: 1, stdout }
+}
+
+test "a load on a line of its own isn't skipped" with scenarios {
+  with_tool(() => {
+    expect run_on(december_email("al", 14, "{hall_lights(50)}Load: 15 A\n"))
+      == unreadable_report(14, "a load must be on its Run: line", "Load: 15 A")
+  })
+}
