@@ -11,10 +11,12 @@ fn circuit_with(run_count: Size) -> Circuit {
   }
 }
 
-fn refused_line(text: Str) -> Text? {
-  _ = parse(text) catch problem { return problem.line }
+fn problem_in(text: Str) -> Problem {
+  _ = parse(text) catch problem { return problem }
   panic("the text was accepted")
 }
+
+fn refused_line(text: Str) -> Text? { problem_in(text).line }
 
 test "the details are found between a greeting and a signature" {
   expect parse("Hi Pat,\n\n{names}{run_line}\n{run_line}Thanks, Al\n-- \nPhone: 555-0100\n")
@@ -216,4 +218,31 @@ test "details are refused just when a sign stands above them, below any quote" (
   } else {
     expect refused_line(text) == first_sign
   }
+}
+
+test "a Load line with a figure is refused, however it's written, above or below the details" {
+  label = each("Load:", "loads: ", "LOAD : ", "Loads: heater ")
+  line = label + each("15 A", "1800 W", "0", "2 x 7.5A, at 10:30", "15 A at 40 ft")
+  indented = each("", "\t\u{a0}") + line
+  (above, below) = each(("Hi\n{indented}\n", ""), ("", "Thanks\n> Hi\n{indented}"))
+  expect problem_in("{above}{names}{run_line}{below}")
+    == Problem { reason: "a load must be on its Run: line", line }
+}
+
+test "a Load line is skipped if it's quoted or has no figure, and so is any other label" {
+  line = each(
+    "Load: see the drawing",
+    "Loads:",
+    "> Load: 15 A",
+    "From: Pat\nSent: Monday\nLoad: 15 A",
+    "Download: page 2",
+    "Load center: 2",
+  )
+  expect parse("{names}{run_line}{line}") == circuit_with(1)
+}
+
+test "a Load line between the details is out of place like any other" {
+  reason = "this is among the details, but isn't a Panel:, Circuit: or Run: line"
+  expect problem_in("{names}{run_line}Load: 15 A\n{run_line}")
+    == Problem { reason, line: "Load: 15 A" }
 }

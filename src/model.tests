@@ -66,6 +66,7 @@ type Ending =
   | bad_run
   | joined_runs
   | joined_email
+  | lone_load
 
 data Note {
   foreman: Foreman,
@@ -108,6 +109,7 @@ fn message(note: Note) -> Text {
     :bad_run => bad_run
     :joined_runs => joined_runs
     :joined_email => "{joined_line}\nFrom: bo@y\nSubject: Hall\n\nRun: 900 ft, 12, cu, 9 A"
+    :lone_load => "Load: 15 A"
   }
 
   ahead = note.foreman.hours_ahead
@@ -129,6 +131,7 @@ fn Note.problem(self) -> Text? {
   match @ending {
     :bad_run => "the length must be like 50 ft, with up to 2 decimals\n> {bad_run}"
     :joined_runs => "the name may hold another run, which needs a line of its own\n> {joined_runs}"
+    :lone_load => "a load must be on its Run: line\n> Load: 15 A"
     else => if @legs.is_empty() { "no Run: line follows\n> Circuit: {@circuit}" } else { none }
   }
 }
