@@ -18,8 +18,6 @@
 - **Should a load's name be allowed to hold any length or load?** "8 ft strip lights" and "20 A
   receptacle" are fair names, so one such figure is allowed. But then "lights and a 10 A heater"
   is a name too, and its 10 A isn't counted. Refusing them all would be safer, and stricter.
-- **Should a load in the text around the runs be refused?** "Plus a 15 A heater" or "Load: 15 A"
-  below the last run is skipped, since refusing it would also refuse "it's on a 20 A breaker".
 - **Do foremen add runs inside or below the email that they quote?** Those are ignored with the
   quote. The alternative is to refuse every reply that quotes a run.
 - **Do their mail programs wrap long lines?** Lines aren't joined again, even in format=flowed, so
@@ -55,6 +53,8 @@
   commas or between two numbers. The same goes for the name of a panel or a circuit, though a tag
   like 2AL1 is allowed. A line may also be a run if it begins with "Run" and has three numbers, or
   has two and then a load that's set off by a comma or a semicolon.
+- An unquoted line above or below the details that's labeled `Load:` or `Loads:`, and holds a digit,
+  makes the email unreadable. A load in a sentence, such as "plus a 15 A heater", isn't counted.
 - A load's name may mention a length, a conductor or a load, as "8 ft strip lights" does, and that
   isn't counted. A name that may hold another run makes the email unreadable: one with two of those
   three, with `Run:` before a number, or with a material between two numbers. So does a name that's

@@ -23,8 +23,9 @@ One circuit to an email, with its runs in order from the panel:
 
 A run is its one-way length in feet, its size (12, 1/0 or 250 kcmil), copper or aluminum, the load
 at its far end in amps, and an optional name with no commas. The length and the load need their
-units, and each run needs a line of its own. A greeting, a signature and a quoted reply are ignored.
-A correction gives the whole circuit again, and the email that was sent last is used.
+units, and each run needs a line of its own. A load goes on its run's line, so one like `Load: 15 A`
+makes the email unreadable. A greeting, a signature and a quoted reply are ignored. A correction
+gives the whole circuit again, and the email that was sent last is used.
 
 ## What the office should know
 Save the foreman's own email, and not a forward of it, since old details that are sent again would
@@ -69,8 +70,8 @@ And about reading:
   and its conductor is the table's one row for that size and material.
 - An email's lines are accepted exactly when one panel and one circuit are named before the runs,
   there's a run, each run can be read, nothing else comes between the details, no other unquoted
-  line, nor either name, looks like a run, and no sign of a forward or a quote was found between the
-  details and the nearest `>` line above them, or the start.
+  line, nor either name, looks like a run, no `Load:` line with a figure was found, and no sign of a
+  forward or a quote was found between the details and the nearest `>` line above them, or the start.
 
 ## What's only tested
 - Splitting the mailbox into messages, decoding them, gathering their text, finding damage, cuts,

@@ -25,7 +25,7 @@ pub data Problem { reason: Text, line: Text? = none }
 
 // A line that isn't blank, with its spaces tidied.
 pub data Line { text: Text, kind: Kind }
-pub type Kind = panel(Text) | circuit(Text) | run(Text) | quoted | prose
+pub type Kind = panel(Text) | circuit(Text) | run(Text) | load | quoted | prose
 
 fn Line.is_detail(self) -> Bool { @kind is :panel(_) | :circuit(_) | :run(_) }
 fn Line.problem(self, reason: Str) -> Problem { Problem { reason, line: @text } }
@@ -94,13 +94,14 @@ fn kind_of(line: Str) -> Kind {
     "panel" => :panel(value.trim())
     "circuit" => :circuit(value.trim())
     "run" => :run(value.trim())
+    "load" | "loads" if value.bytes.any(byte => byte.is_digit()) => :load
     else => :prose
   }
 }
 
 // Reads one Panel line, one Circuit line and the Run lines after them. Other text may come before
-// and after, unless it might be a run. It fails with any sign that the details are an earlier
-// email's, or else with the first line that's wrong.
+// and after, unless it's a load or might be a run. It fails with any sign that the details are an
+// earlier email's, or else with the first line that's wrong.
 pub fn parse_circuit(lines: [Line], known: [Conductor]) -> Circuit fails Problem {
   // No Run line is skipped.
   claim if succeeds {
@@ -163,6 +164,7 @@ pub fn parse_circuit(lines: [Line], known: [Conductor]) -> Circuit fails Problem
       :circuit(name) => circuit is none and is_good_name(name)
       :run(fields) =>
         panel is not none and circuit is not none and parse_run(fields, known) succeeds
+      :load => false
       :quoted => not (first < at < last)
       :prose => not (first < at < last or line_may_be_run(line.text))
     }
@@ -178,9 +180,10 @@ pub fn parse_circuit(lines: [Line], known: [Conductor]) -> Circuit fails Problem
 
         runs.push(parse_run(fields, known) catch e { fail line.problem(e.message) })
       }
-      :quoted | :prose if first < at < last => {
+      :load | :quoted | :prose if first < at < last => {
         fail line.problem("this is among the details, but isn't a Panel:, Circuit: or Run: line")
       }
+      :load => fail line.problem("a load must be on its Run: line")
       :prose if line_may_be_run(line.text) => {
         fail line.problem("this may be a run, but doesn't begin with Run:")
       }
@@ -238,6 +241,7 @@ spec fn is_acceptable(lines: [Line], at: Int, known: [Conductor]) -> Bool {
     :panel(name) => not follows_panel and is_good_name(name)
     :circuit(name) => not follows_circuit and is_good_name(name)
     :run(fields) => follows_panel and follows_circuit and parse_run(fields, known) succeeds
+    :load => false
     :quoted => not is_among_details
     :prose => not (is_among_details or line_may_be_run(lines[at].text))
   }
