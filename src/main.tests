@@ -324,3 +324,16 @@ test "a load on a line of its own isn't skipped" with scenarios {
       == unreadable_report(14, "a load must be on its Run: line", "Load: 15 A")
   })
 }
+
+test "a run in an attached email isn't skipped" with scenarios {
+  run = "Run: 100 ft, 12 AWG, copper, 8 A, heater"
+  body = "--b\nContent-Type: text/plain\n\n{hall_lights(40)}\nThe rest is attached.\n\n"
+    + "--b\nContent-Type: message/rfc822\nContent-Disposition: attachment\n\n"
+    + "From: bo@example.com\nDate: Mon, 14 Dec 2026 15:00:00 +0000\nSubject: The rest\n\n"
+    + "{run}\n\n--b--\n"
+  header = "MIME-Version: 1.0\nContent-Type: multipart/mixed; boundary=b\n"
+  with_tool(() => {
+    expect run_on(december_email("al", 15, body, header))
+      == unreadable_report(15, "this run is in an attachment, which isn't read", run)
+  })
+}
