@@ -248,3 +248,52 @@ test "a separator that's quoted, undated or inside a sentence is no join" {
   )
   expect read_one("{usual_header}\n{body}{line}\n") == read_one("{usual_header}\n{body}")
 }
+
+type Attaching = as_is | global | base64 | quoted_printable | eml_file | in_digest
+type Attachings = List<Attaching> where 1 <= it.size <= 4
+
+// Returns an email that says `text`, with `inner` attached to it.
+fn attach(inner: Str, how: Attaching, text: Str, boundary: Str) -> Text {
+  part = match how {
+    :as_is => "Content-Type: message/rfc822\n\n{inner}"
+    :global => "Content-Type: message/global\nContent-Disposition: inline\n\n{inner}"
+    :base64 =>
+      "Content-Type: message/rfc822\nContent-Transfer-Encoding: base64\n\n{codec.base64(inner)}"
+    :quoted_printable => "Content-Type: message/global\nContent-Transfer-Encoding: quoted-printable\n\n{inner.replace("=", "=3D")}"
+    :eml_file => "Content-Type: application/octet-stream; name=Rest.EML\n\n{inner}"
+    :in_digest => "Content-Type: multipart/digest; boundary=d{boundary}\n\n--d{boundary}\n\n{inner}\n--d{boundary}--"
+  }
+
+  "{usual_header}Subject: Hall\nContent-Type: multipart/mixed; boundary={boundary}\n\n"
+    + "--{boundary}\n\n{text}\n--{boundary}\n{part}\n--{boundary}--\n"
+}
+
+fn attach_all(message: Str, levels: [Attaching]) -> Text {
+  var outer = copy message
+  for level, how in levels {
+    outer = attach(outer, how, if level == levels.size - 1 { body } else { "Hi" }, "b{level}x")
+  }
+
+  outer
+}
+
+test "an attached email's text is treated as an attached text, however it's attached" (
+  levels: Attachings,
+) {
+  run = "Run: 9 ft, 12, cu, 1 A"
+  text = each("The rest:\n{run}\nRun: ?", "> {run}", "From: Bo\nSent: Monday\n{run}", "Load: 9 A")
+  attached_text = with_second_part("mixed", "Content-Disposition: attachment", text)
+  content = each(
+    "\n{text}",
+    "Content-Transfer-Encoding: base64\n\n{codec.base64(text)}",
+    "Content-Type: text/html\n\n<p>{text.replace("\n", "<br>")}</p>",
+    "{multipart}--b\n\n{text}\n--b\nContent-Type: text/html\n\n<p>Hi</p>\n--b--",
+    "Content-Type: multipart/mixed; boundary=b\n\n--b\n\nHi\n--b\nContent-Disposition: attachment\n\n{text}\n--b--",
+  )
+  expect read_one(attach_all("{usual_header}Subject: The rest\n{content}", levels)) == attached_text
+}
+
+test "a run isn't lost however deep its email is attached" {
+  levels = List.filled(each(30, 150), each(Attaching.as_is, :eml_file))
+  expect problem_of(read_one(attach_all("{usual_header}\n{body}", levels))) is not none
+}

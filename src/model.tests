@@ -67,6 +67,7 @@ type Ending =
   | joined_runs
   | joined_email
   | lone_load
+  | attached_email
 
 data Note {
   foreman: Foreman,
@@ -85,6 +86,7 @@ data Allowed { voltage: Voltage, percentage: Percentage }
 
 const bad_run = "Run: 9, 12, cu, 1 A"
 const joined_runs = "Run: 9 ft, 12, cu, 1 A, hall Run: 9 ft 12 cu 1 A"
+const attached_run = "Run: 900 ft, 12, cu, 9 A"
 const joined_line = "Thanks, AlFrom bo@y Mon Jan 4 09:00:00 2027"
 
 fn table_file() -> Text {
@@ -110,10 +112,17 @@ fn message(note: Note) -> Text {
     :joined_runs => joined_runs
     :joined_email => "{joined_line}\nFrom: bo@y\nSubject: Hall\n\nRun: 900 ft, 12, cu, 9 A"
     :lone_load => "Load: 15 A"
+    :attached_email => "--b\nContent-Type: message/rfc822\n\nFrom: bo@y\n\n{attached_run}\n--b--"
+  }
+
+  parts = if note.ending is :attached_email {
+    "Content-Type: multipart/mixed; boundary=b\n\n--b\n"
+  } else {
+    ""
   }
 
   ahead = note.foreman.hours_ahead
-  "From {note.foreman.address}\nDate: 4 Jan 2027 0{note.hour + ahead}:00 +0{ahead}00\n\n"
+  "From {note.foreman.address}\nDate: 4 Jan 2027 0{note.hour + ahead}:00 +0{ahead}00\n{parts}\n"
     + "{note.opening.text}\n"
     + "Panel: {note.panel.written}\nCircuit: {note.circuit}\n{runs.join("")}{ending}\n\n"
 }
@@ -122,6 +131,10 @@ fn message(note: Note) -> Text {
 fn Note.problem(self) -> Text? {
   if @ending is :joined_email {
     return "another email may be joined to it on this line\n> {joined_line}"
+  }
+
+  if @ending is :attached_email {
+    return "this run is in an attachment, which isn't read\n> {attached_run}"
   }
 
   if @opening is :forward | :foreign_reply {
