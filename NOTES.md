@@ -23,7 +23,7 @@
 - **Do their mail programs wrap long lines?** Lines aren't joined again, even in format=flowed, so
   an email is unreadable if a run other than its last was wrapped. The last may lose its name.
 - **Can runs arrive in a photo, a PDF or a spreadsheet?** They'd be missed, even if the email's own
-  text gives the start of the circuit, and so would any in an attached email, or in an attached text
+  text gives the start of the circuit, and so would any in an attached email or text
   without `Run:`. The alternative is to refuse every email that has an attachment.
 
 ## Rules that must always hold
@@ -67,7 +67,9 @@
   a web link, and may have spaces around it. A bare address is no sign, nor is one below the details.
 - Only plain text is read, and attachments aren't. An email is unreadable if it has HTML with no
   plain version, or if its MIME structure or encoding is damaged. Then no line is shown. It's also
-  unreadable if a text that's attached to it has a `Run:` line.
+  unreadable if a text or an email that's attached to it has an unquoted `Run:` line. An attached
+  email's own attachments are searched too, and a file whose name ends in .eml is taken for an email.
+  Emails that are attached more than 100 deep count as damage.
 - An email that uses a conductor that isn't in the table is unreadable.
 - An email's date is its Date header, in UTC if that has no known zone, or the mailbox's date for it
   if there's no such header. One that can't be dated is unreadable. Of two with the same date, the

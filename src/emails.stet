@@ -77,7 +77,7 @@ fn read_email(message: mbox.Message, may_be_cut: Bool, known: [Conductor]) -> Em
     joins.joined_line(message.bytes) is none
       and not may_be_cut
       and is_whole_text(texts, problems)
-      and attached_run(whole, texts) is none
+      and require_no_attached_run(whole, texts) succeeds
       and details.parse_circuit(lines_in(texts), known) succeeds
       and sent_at(whole.headers, message) is not none
   }
@@ -109,10 +109,7 @@ fn read_email(message: mbox.Message, may_be_cut: Bool, known: [Conductor]) -> Em
     }
 
     require_whole_text(parts, damage)
-    if attached_run(root, parts) is some(line) {
-      fail Problem { reason: "this run is in an attachment, which isn't read", line }
-    }
-
+    require_no_attached_run(root, parts)
     circuit = details.parse_circuit(lines, known)
     :readable(sent else fail date_problem(root.headers), circuit)
   } catch problem {
@@ -164,17 +161,54 @@ fn require_whole_text(parts: [mime.Part], damage: [mime.RecoverableError]) fails
   }
 }
 
-// Returns the first Run line in an attached text that isn't also one of the email's own `texts`.
-fn attached_run(root: mime.Part, texts: [mime.Part]) -> Text? {
-  own = Set.of(texts.map(part => part.start))
-  for part in root.attachments() {
-    if own.has(part.start) or not part.headers.content_type().starts_with("text/") { continue }
-    for line in details.lines_of(text_of(part)) {
-      if line.kind is :run(_) { return line.text }
-    }
+// Fails with the first Run line in an attached text or email that isn't also one of the email's own
+// `texts`. It also fails if some of an attached email is beyond the parser's limits, and so unseen.
+fn require_no_attached_run(root: mime.Part, texts: [mime.Part], depth: Int = 0) fails Problem {
+  if depth > mime.Limits {}.max_depth {
+    fail Problem { reason: "{mime.RecoverableError.too_deep}" }
   }
 
-  none
+  own = Set.of(texts.map(part => part.start))
+  for part in root.attachments() {
+    if own.has(part.start) { continue }
+    if is_text(part) { require_no_run(lines_in([part])) }
+    if is_email(part) { require_no_run_in_email(part, depth + 1) }
+  }
+}
+
+fn require_no_run_in_email(part: mime.Part, depth: Int) fails Problem {
+  // It's been parsed already, unless it's encoded or isn't declared to be an email.
+  if part.parts is [parsed] { return require_no_run_anywhere(parsed, depth) }
+  bytes = part.decoded_body_lossy()
+  (inner, damage) = mime.parse(bytes, mime.Limits {})
+  require_no_run_anywhere(inner, depth)
+  if damage.first_where(kind => kind is :too_deep | :too_many_parts) is some(kind) {
+    fail Problem { reason: "{kind}" }
+  }
+}
+
+fn require_no_run_anywhere(email: mime.Part, depth: Int) fails Problem {
+  texts = email.body_parts("text/plain")
+  require_no_run(lines_in(texts))
+  require_no_attached_run(email, texts, depth)
+}
+
+fn require_no_run(lines: [Line]) fails Problem {
+  if lines.first_where(line => line.kind is :run(_)) is some(line) {
+    fail Problem { reason: "this run is in an attachment, which isn't read", line: line.text }
+  }
+}
+
+// A multipart is only an attachment if its boundary is missing, which leaves its text undivided.
+fn is_text(part: mime.Part) -> Bool {
+  (kind, _) = part.headers.content_type().cut('/')
+  kind is "text" | "multipart"
+}
+
+// Some mail programs attach a saved email as a file of no particular type.
+fn is_email(part: mime.Part) -> Bool {
+  part.headers.content_type() is "message/rfc822" | "message/global"
+    or (part.headers.file_name() is some(name) and name.lower_ascii().ends_with(".eml"))
 }
 
 fn sender_of(headers: mime.Headers, message: mbox.Message) -> Text {

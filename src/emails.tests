@@ -58,10 +58,10 @@ test "runs on both sides of a photo are all read" {
   expect email.reading is :readable(_, circuit) and circuit.runs.size == 2
 }
 
-test "an attached email, or a text with no Run line, isn't read" {
+test "an attached email or text with no Run line isn't read" {
   (header, text) = each(
     ("Content-Disposition: attachment; filename=order.txt", "Panel: LP-2\n250 ft of 12 AWG"),
-    ("Content-Type: message/rfc822", "{usual_header}\n{body}"),
+    ("Content-Type: message/rfc822", "{usual_header}\nPanel: LP-2\n250 ft of 12 AWG"),
   )
   expect with_second_part("mixed", header, text) == read_one("{usual_header}\n{body}")
 }
@@ -296,4 +296,15 @@ test "an attached email's text is treated as an attached text, however it's atta
 test "a run isn't lost however deep its email is attached" {
   levels = List.filled(each(30, 150), each(Attaching.as_is, :eml_file))
   expect problem_of(read_one(attach_all("{usual_header}\n{body}", levels))) is not none
+}
+
+test "a run isn't lost in an attached email that's damaged, or saved with its separator" {
+  inner = each(
+    "{separator}{usual_header}Subject: Hall\n\n{body}",
+    "{usual_header}Subject: Hall\n{multipart}{body}",
+    "{usual_header}Subject: Hall\n{multipart}--b\n\n{body}",
+    attach_all("{usual_header}\n{body}", List.filled(60, Attaching.as_is)),
+  )
+  outer = attach(inner, each(Attaching.all), body, "outer").replace("\nFrom ", "\n>From ")
+  expect problem_of(read_one(outer)) is not none
 }
