@@ -5,9 +5,15 @@ import extra/mbox
 
 // Returns the first line of a message that another email may be joined to.
 pub fn joined_line(message: [u8]) -> Text? {
-  if not message.contains("From ") { return none }
-  line = try message.split('\n').first_where(is_joined)
-  line.trim().utf8_lossy()
+  var rest = message
+  while rest.find_bytes("From ") is some(at) {
+    start = if rest[..at].find_last('\n') is some(newline) { newline + 1 } else { 0 }
+    end = at + rest[at..].find_or_end('\n')
+    if is_joined(rest[start..end]) { return rest[start..end].trim().utf8_lossy() }
+    rest = rest[end..]
+  }
+
+  none
 }
 
 const quote_marks = ascii_set("> \t")
@@ -51,7 +57,8 @@ pub fn Escaper.next<E>(edit self, source: fn() -> List<u8>? fails E) -> List<u8>
     }
   }
 
-  if lines.is_empty() { none } else { @escaped(lines) }
+  if lines.is_empty() { return none }
+  if lines.contains("From ") { @escaped(lines) } else { lines }
 }
 
 fn Escaper.escaped(edit self, lines: [u8]) -> List<u8> {
