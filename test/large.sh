@@ -1,5 +1,5 @@
 #!/bin/sh
-# Runs the built program on a mailbox with very many emails, and on one with a very long chain.
+# Runs the built program on very many emails, a very long chain and very deeply attached emails.
 set -eu
 
 table=$(dirname "$0")/../example/conductors.csv
@@ -29,3 +29,13 @@ awk 'BEGIN {
   for (run = 0; run < 100000; run++) print "Run: 1 ft, 10, al, 0.001 A"
 }' > mail
 expect_report '  Panel LP-1, circuit 1: over the limit from run 10, reaching 20000.20 V (16666.84%)'
+
+# Each level has to be decoded, so a search to the bottom would be quadratic and overflow the stack.
+awk 'BEGIN {
+  print "From al@example.com Mon Jan  4 15:00:00 2027\nFrom: al@example.com"
+  for (level = 0; level < 100000; level++) {
+    print "Content-Type: message/rfc822\nContent-Transfer-Encoding: quoted-printable\n"
+  }
+  print "\nRun: 1 ft, 10, al, 1 A"
+}' > mail
+expect_report 'Emails: 1 (0 used, 0 superseded, 1 unreadable)'
