@@ -1,30 +1,7 @@
 # Notes
 
 ## Open questions
-- **Should an undersized run put its circuit on the list to fix?** The spec says that a circuit is
-  reported *exactly* when its drop exceeds the limit, so it doesn't. A run whose conductor can't
-  carry its current is a hazard all the same, so it's listed under a heading of its own.
-- **Is every circuit two-wire and single-phase?** The spec gives no formula. A run's drop is taken
-  as 2 × length × resistance × current, which overstates it for a balanced three-phase circuit.
-- **Where do ampacities come from?** Resistance doesn't say what a conductor can carry, so the table
-  has a column for that. It's used as given, with no derating and no 125% for continuous loads.
-- **Does "later" mean sent later, or saved later?** It's taken as sent later, since the office may
-  save emails in any order. So an email from a phone whose clock is far ahead wins until it's
-  removed. The report gives the date of each email that it uses or sets aside.
-- **Can one mailbox hold several jobs?** A circuit is known by its panel and its own name alone, so
-  two jobs that both have a panel LP-1 need separate mailboxes, or names like "Elm St LP-1".
-- **How alike must two names be?** Apart from case, they must match. So a correction for LP1, or
-  LP–1 with a dash, or circuit 01, doesn't replace LP-1 or circuit 1, and both are reported.
-- **Should a load's name be allowed to hold any length or load?** "8 ft strip lights" and "20 A
-  receptacle" are fair names, so one such figure is allowed. But then "lights and a 10 A heater"
-  is a name too, and its 10 A isn't counted. Refusing them all would be safer, and stricter.
-- **Do foremen add runs inside or below the email that they quote?** Those are ignored with the
-  quote. The alternative is to refuse every reply that quotes a run.
-- **Do their mail programs wrap long lines?** Lines aren't joined again, even in format=flowed, so
-  an email is unreadable if a run other than its last was wrapped. The last may lose its name.
-- **Can runs arrive in a photo, a PDF or a spreadsheet?** They'd be missed, even if the email's own
-  text gives the start of the circuit, and so would any in an attached email or text
-  without `Run:`. The alternative is to refuse every email that has an attachment.
+None.
 
 ## Rules that must always hold
 1. A run's current is the sum of the loads at and beyond it.
@@ -42,6 +19,16 @@
    with no line that begins with > from there to the details.
 
 ## Other rules
+- An undersized run is listed under a heading of its own, and doesn't put its circuit on the list to
+  fix. Ampacities are used as the table gives them, with no derating or 125% for continuous loads.
+- Every circuit is taken as two-wire, which overstates the drop of a balanced three-phase one.
+- "Later" means sent later. An email from a phone whose clock is far ahead wins until it's removed.
+- One mailbox is one job, so a circuit is known by its panel and its own name alone.
+- Apart from case, names must match: circuit 01 isn't circuit 1, and LP1 isn't LP-1.
+- Wrapped lines aren't rejoined, even in format=flowed. So an email is unreadable if a run other
+  than its last was wrapped, and the last may lose its name.
+- One figure in a load's name, a load in a sentence, runs inside a quote, and photos, PDFs and
+  spreadsheets aren't counted, and don't make an email unreadable.
 - A drop equal to the limit passes. Printed drops and percentages are rounded up to two decimals.
 - Lengths have up to 2 decimals, loads and ampacities 3, resistances 6, and the options 2. A number
   with more is refused, not rounded. A length or a load may be 0.
@@ -54,7 +41,7 @@
   like 2AL1 is allowed. A line may also be a run if it begins with "Run" and has three numbers, or
   has two and then a load that's set off by a comma or a semicolon.
 - An unquoted line above or below the details that's labeled `Load:` or `Loads:`, and holds a digit,
-  makes the email unreadable. A load in a sentence, such as "plus a 15 A heater", isn't counted.
+  makes the email unreadable.
 - A load's name may mention a length, a conductor or a load, as "8 ft strip lights" does, and that
   isn't counted. A name that may hold another run makes the email unreadable: one with two of those
   three, with `Run:` before a number, or with a material between two numbers. So does a name that's
@@ -64,12 +51,12 @@
   same if a `Subject:` line follows before any details, unless "Forwarded message" is just above.
 - An email with a sign of a forward or a quote (rule 8) is unreadable, and its first sign is shown,
   ahead of any other wrong line in its text. An address is one word with an @ inside it, other than
-  a web link, and may have spaces around it. A bare address is no sign, nor is one below the details.
+  a web link, and may have spaces around it. A bare address is no sign.
 - Only plain text is read, and attachments aren't. An email is unreadable if it has HTML with no
   plain version, or if its MIME structure or encoding is damaged. Then no line is shown. It's also
   unreadable if a text or an email that's attached to it has an unquoted `Run:` line. An attached
-  email's own attachments are searched too, and a file whose name ends in .eml is taken for an email.
-  Emails that are attached more than 100 deep count as damage.
+  email's own attachments are searched too, and a file whose name ends in .eml is taken for an
+  email. Emails that are attached more than 100 deep count as damage.
 - An email that uses a conductor that isn't in the table is unreadable.
 - An email's date is its Date header, in UTC if that has no known zone, or the mailbox's date for it
   if there's no such header. One that can't be dated is unreadable. Of two with the same date, the

@@ -34,6 +34,17 @@ message" or has an address in angle brackets, like `<al@example.com>`. Only the 
 quote count, so he can still type a correction under one. **A quote with none of these signs is
 still read as new details,** unless it's marked with `>` or has an English Outlook's heading.
 
+**These aren't counted, and the report won't warn you of them:**
+- One figure in a load's name, such as the 10 A in "lights and a 10 A heater".
+- A load in a sentence, such as "plus a 15 A heater".
+- Runs inside a quoted email, even if the foreman added them there. Under Outlook's heading, the
+  quote goes on to the end of the email.
+- Anything in a photo, a PDF or a spreadsheet.
+
+Runs in an attached text or email aren't counted either, but if one begins with `Run:`, the email
+is listed as unreadable. Keep each job in a mailbox of its own, and have a circuit's name written
+the same way each time, since circuit 01 isn't circuit 1.
+
 If you join two mailbox files, the first has to end with a newline. Otherwise the two emails at the
 join are listed as one unreadable email, with the line to break before its `From `.
 
@@ -71,7 +82,7 @@ And about reading:
 - An email's lines are accepted exactly when one panel and one circuit are named before the runs,
   there's a run, each run can be read, nothing else comes between the details, no other unquoted
   line, nor either name, looks like a run, no `Load:` line with a figure was found, and no sign of a
-  forward or a quote was found between the details and the nearest `>` line above them, or the start.
+  forward or a quote was found above the details and below any `>` line that precedes them.
 
 ## What's only tested
 - Splitting the mailbox into messages, decoding them, gathering their text, finding damage, cuts,
