@@ -156,6 +156,7 @@ pub fn parse_circuit(lines: [Line], known: [Conductor]) -> Circuit fails Problem
       }
     }
 
+    // A line that's out of place would have ended the loop.
     invariant every done in 0..at { is_acceptable(lines, done, known) }
 
     // Naming this line's verdict shows why a failure here is right.

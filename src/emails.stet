@@ -47,6 +47,8 @@ pub fn read_mailbox<E>(
   while upcoming.take() is some(message) {
     invariant mbox.Reader.next.calls.size == emails.size + 1
     invariant mbox.Reader.next.calls[emails.size].result == some(upcoming)
+
+    // Each email so far comes from its own message.
     invariant every at, email in emails {
       mbox.Reader.next.calls[at].result is some(some(done))
         and mbox.Reader.next.calls[at + 1].result is some(following)

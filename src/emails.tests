@@ -259,9 +259,12 @@ fn attach(inner: Str, how: Attaching, text: Str, boundary: Str) -> Text {
     :global => "Content-Type: message/global\nContent-Disposition: inline\n\n{inner}"
     :base64 =>
       "Content-Type: message/rfc822\nContent-Transfer-Encoding: base64\n\n{codec.base64(inner)}"
-    :quoted_printable => "Content-Type: message/global\nContent-Transfer-Encoding: quoted-printable\n\n{inner.replace("=", "=3D")}"
+    :quoted_printable =>
+      "Content-Type: message/global\nContent-Transfer-Encoding: quoted-printable\n\n"
+        + inner.replace("=", "=3D")
     :eml_file => "Content-Type: application/octet-stream; name=Rest.EML\n\n{inner}"
-    :in_digest => "Content-Type: multipart/digest; boundary=d{boundary}\n\n--d{boundary}\n\n{inner}\n--d{boundary}--"
+    :in_digest => "Content-Type: multipart/digest; boundary=d{boundary}\n\n"
+      + "--d{boundary}\n\n{inner}\n--d{boundary}--"
   }
 
   "{usual_header}Subject: Hall\nContent-Type: multipart/mixed; boundary={boundary}\n\n"
@@ -288,7 +291,8 @@ test "an attached email's text is treated as an attached text, however it's atta
     "Content-Transfer-Encoding: base64\n\n{codec.base64(text)}",
     "Content-Type: text/html\n\n<p>{text.replace("\n", "<br>")}</p>",
     "{multipart}--b\n\n{text}\n--b\nContent-Type: text/html\n\n<p>Hi</p>\n--b--",
-    "Content-Type: multipart/mixed; boundary=b\n\n--b\n\nHi\n--b\nContent-Disposition: attachment\n\n{text}\n--b--",
+    "Content-Type: multipart/mixed; boundary=b\n\n--b\n\nHi\n"
+      + "--b\nContent-Disposition: attachment\n\n{text}\n--b--",
   )
   expect read_one(attach_all("{usual_header}Subject: The rest\n{content}", levels)) == attached_text
 }
