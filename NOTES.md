@@ -17,6 +17,12 @@ None.
 8. An email with a sign of a forward or a quote above its details never replaces another. A sign is
    a line that says "forwarded message", in any case, or has an email address in angle brackets,
    with no line that begins with > from there to the details.
+9. A circuit that's rewired as its plan says, and emailed again, is within the limit and has no
+   undersized run.
+10. No allowed plan is cheaper than the one shown, and "no priced wire is enough" appears only if
+    there's none. In an allowed plan, each run keeps its wire or is pulled again in a thicker,
+    priced conductor of the same material, and rule 9 holds.
+11. The total is the sum of the plans, and also of the wire and the labor, to the cent.
 
 ## Other rules
 - An undersized run is listed under a heading of its own, and doesn't put its circuit on the list to
@@ -78,3 +84,14 @@ None.
   Emails are numbered in the file's order. A load's name is cut to 30 columns.
 - A table with a bad row, a conductor listed twice or no rows is refused, and so is one that isn't
   UTF-8 or has two columns of the same name. Other columns are ignored.
+- With `--plan`, a table is also refused if it has no `price_per_ft` column, or a price that's
+  neither blank nor a number above 0 with up to 3 decimals, even for a conductor that no plan needs.
+  A price has no $ sign. `--labor` is 0 or more, and is a bad option without `--plan`, even if it's 0.
+- Among the cheapest plans, the one shown pulls the fewest runs, then leaves the least exact drop at
+  the far end, then has the thinner wire in the last run where they differ.
+- "Thicker" goes by size alone, whatever resistance, ampacity or price the table gives.
+- A circuit that needs a plan and has over 40 runs says so, whether or not any wire would be enough.
+- Plans are in the report's order. The first line for a circuit that may be out of date says so,
+  even if it has no plan, and its plan counts in the total.
+- Wire is listed copper first, thinnest first, and its dollars are the sums of the runs' rounded
+  costs. A run of 0 ft that's pulled again costs the labor, and its conductor is listed.
