@@ -1,6 +1,6 @@
 // Conductor sizes and materials, and the estimator's table of them.
 import csv
-import ./units { Ampacity, Amps, Milliamps, OhmsPerKft, Resistance }
+import ./units { Ampacity, Amps, DollarsPerFoot, Milliamps, OhmsPerKft, Price, Resistance }
 
 pub type Material = copper | aluminum
 
@@ -55,7 +55,14 @@ fn parse_awg(text: Str) -> Gauge? {
 
 fn parse_kcmil(text: Str) -> Gauge? { :kcmil(try Kcmil.of(try text.parse_digits(10))) }
 
-pub data Conductor { gauge: Gauge, material: Material, resistance: Resistance, ampacity: Ampacity }
+// `price` is none if the conductor can't be bought, or if the table's prices weren't read.
+pub data Conductor {
+  gauge: Gauge,
+  material: Material,
+  resistance: Resistance,
+  ampacity: Ampacity,
+  price: Price? = none,
+}
 
 pub fn find(conductors: [Conductor], gauge: Gauge, material: Material) -> Conductor? {
   claim if result is some(found) {
@@ -129,28 +136,31 @@ pub TableError is Shown {
 }
 
 const columns: List<Text> = ["size", "material", "ohms_per_kft", "ampacity"]
+const price_column = "price_per_ft"
 
-// Reads a CSV file that has those columns, in any order. Any other column is ignored.
-pub fn parse_table(text: Str) -> List<Conductor> {
+// Reads a CSV file that has those columns, in any order. Any other column is ignored, and so are
+// the prices unless they're asked for.
+pub fn parse_table(text: Str, with_prices: Bool = false) -> List<Conductor> {
   // A size and a material never stand for two resistances.
   claim if succeeds { result.all_distinct(each => (each.gauge, each.material)) }
 
-  read_rows(text) catch csv.ParseError(e) {
+  read_rows(text, with_prices) catch csv.ParseError(e) {
     fail TableError { line: e.line, reason: "{e.kind.message()}" }
   }
 }
 
-fn read_rows(text: Str) -> List<Conductor> {
+fn read_rows(text: Str, with_prices: Bool) -> List<Conductor> {
   var reader = csv.named_reader(text, ','), conductors = List<Conductor>()
   reader.rename_columns(name => name.trim().lower_ascii())
-  if columns.first_where(name => not reader.names.has(name)) is some(missing) {
+  needed = if with_prices { columns + [price_column] } else { columns }
+  if needed.first_where(name => not reader.names.has(name)) is some(missing) {
     fail TableError { line: 1, reason: "there's no column named {missing}" }
   }
 
   while reader.next() {
     // A spreadsheet saves an empty row as a line of commas.
     if reader.row.all(cell => cell.is_blank()) { continue }
-    conductor = read_row(reader)
+    conductor = read_row(reader, with_prices)
     if find(conductors, conductor.gauge, conductor.material) is not none {
       fail row_error(reader, "{conductor.gauge} {conductor.material.name} is listed twice")
     }
@@ -165,7 +175,7 @@ fn read_rows(text: Str) -> List<Conductor> {
   conductors
 }
 
-fn read_row(reader: csv.Reader) -> Conductor {
+fn read_row(reader: csv.Reader, with_prices: Bool) -> Conductor {
   gauge = parse_gauge(cell(reader, "size"))
     else fail row_error(reader, "size must be like 12, 1/0 or 250 kcmil")
   material = material_named(cell(reader, "material").lower_ascii())
@@ -174,11 +184,24 @@ fn read_row(reader: csv.Reader) -> Conductor {
     else fail row_error(reader, "ohms_per_kft must be a number above 0, with up to 6 decimals")
   ampacity = parse_ampacity(cell(reader, "ampacity"))
     else fail row_error(reader, "ampacity must be a number above 0, with up to 3 decimals")
-  Conductor { gauge, material, resistance, ampacity }
+  price = if with_prices { read_price(reader) } else { none }
+  Conductor { gauge, material, resistance, ampacity, price }
+}
+
+fn read_price(reader: csv.Reader) -> Price? {
+  text = cell(reader, price_column)
+  if text.is_empty() { return none }
+  price = parse_price(text) else fail row_error(
+    reader,
+    "{price_column} must be blank, or a number above 0 with up to 3 decimals",
+  )
+
+  price
 }
 
 fn parse_resistance(text: Str) -> Resistance? { Resistance.of(try OhmsPerKft.read(text)) }
 fn parse_ampacity(text: Str) -> Ampacity? { Ampacity.of(try Amps.read(text)) }
+fn parse_price(text: Str) -> Price? { Price.of(try DollarsPerFoot.read(text)) }
 
 fn cell(reader: csv.Reader, column: Str) -> Str {
   (reader.get(column) else panic("the header was checked for every column")).trim()

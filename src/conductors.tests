@@ -1,4 +1,5 @@
 const header = "size,material,ohms_per_kft,ampacity\n"
+const priced_header = "size,material,ohms_per_kft,ampacity, Price_per_ft\n"
 
 test "a size can be written in several ways" {
   expect parse_gauge(each("12", "#12", "12 AWG", " 12awg ", "#12 AWG")) == :awg(12)
@@ -47,6 +48,29 @@ test "a table needs its columns and a row" {
   }
 
   expect parse_table(each("", header)) fails TableError { line: 1, .. }
+}
+
+test "prices are read when they're asked for, and may be blank" {
+  text = "{priced_header}14,cu,3.07,15,\n12,cu,1.93,20, \n10,cu,1.21,30, 0.981 \n8,cu,0.778,50,2\n"
+  expect parse_table(text, with_prices: true).map(row => row.price) == [none, none, 0.981, 2]
+  expect parse_table(text).all(row => row.price is none)
+}
+
+test "a bad price is refused only when prices are asked for" {
+  price = each("0", "0.000", "-1", "0.9815", "$1", "call", `"1,25"`, "9223372036854775.808")
+  text = "{priced_header}12,cu,1.93,20,0.61\n10,cu,1.21,30,{price}\n"
+  expect parse_table(text).size == 2
+  expect parse_table(text, with_prices: true) fails TableError {
+    line: 3,
+    reason: "price_per_ft must be blank, or a number above 0 with up to 3 decimals",
+  }
+}
+
+test "prices need their column" {
+  expect parse_table("{header}12,cu,1.93,20\n", with_prices: true) fails TableError {
+    line: 1,
+    reason: "there's no column named price_per_ft",
+  }
 }
 
 test "the smallest conductor is found in an unsorted table" {
