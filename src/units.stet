@@ -15,3 +15,6 @@ pub type Price = DollarsPerFoot where it > 0
 
 // A sum of loads, which may be too large for an Amps.
 pub type Milliamps = i128
+
+// The cost of a run or a circuit, which may be too large for a Decimal.
+pub type Cents = i128
