@@ -30,7 +30,7 @@ pub spec fn drop_after(runs: [Run], count: Int) -> Int {
 }
 
 // Ohm's law, over the wire that goes out and the one that comes back.
-spec fn drop_in(run: Run, current: Int) -> Int {
+pub spec fn drop_in(run: Run, current: Int) -> Int {
   2 * run.length.units * run.conductor.resistance.units * current
 }
 
@@ -62,7 +62,7 @@ fn total_load(runs: [Run]) -> Milliamps {
   total
 }
 
-fn Run.own_drop(self, current: Milliamps) -> Drop {
+pub fn Run.own_drop(self, current: Milliamps) -> Drop {
   claim result.value() == drop_in(self, current)
   claim if current >= 0 { result.value() >= 0 }
 

@@ -24,6 +24,13 @@ pub fn Limit.is_exceeded_by(self, drop: Drop) -> Bool {
   drop.compare(@hundredth_of_a_percent().mul_int(@percent.units)) > 0
 }
 
+// Returns the greatest drop that doesn't exceed the limit.
+pub fn Limit.max_drop(self) -> i128 {
+  claim not exceeds(result, self) and exceeds(result + 1, self)
+
+  @hundredth_of_a_percent().mul_int(@percent.units).to_i128() else panic("it's below 10^31")
+}
+
 // Returns the drop in hundredths of a percent of the nominal voltage, rounded up.
 pub fn Limit.percent_hundredths(self, drop: Drop) -> big.Integer {
   claim is_rounded_up(
