@@ -11,6 +11,12 @@ pub data Check { findings: List<Finding>, first_over: Size? }
 
 pub fn Check.needs_fixing(self) -> Bool { @first_over is not none }
 
+pub fn Check.has_fault(self) -> Bool {
+  @needs_fixing() or @findings.any(finding => finding.is_undersized)
+}
+
+pub fn Check.runs(self) -> List<Run> { @findings.map(finding => finding.run) }
+
 pub spec fn is_over_at(runs: [Run], at: Int, limit: Limit) -> Bool {
   0 <= at < runs.size and limits.exceeds(drops.drop_after(runs, at + 1), limit)
 }

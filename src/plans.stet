@@ -7,8 +7,7 @@ import ./units { Cents, Labor, Length, Milliamps, Price }
 
 pub const max_runs = 40
 
-// `wire_cost` doesn't include the labor.
-pub data Pull { wire: Conductor, wire_cost: Cents }
+pub data Pull { wire: Conductor, wire_cost: Cents, labor: Cents }
 
 // `run` is as it was emailed. `pull` is none if it keeps its wire.
 pub data Step { run: Run, pull: Pull? }
@@ -18,8 +17,8 @@ pub data Plan { steps: List<Step>, cost: Cents, drop: Drop }
 
 pub type Outcome = planned(Plan) | too_many_runs | no_wire_is_enough
 
-pub fn Step.cost(self, labor: Labor) -> Cents {
-  if @pull is some(pull) { pull.wire_cost + labor.units } else { 0 }
+pub fn Step.cost(self) -> Cents {
+  if @pull is some(pull) { pull.wire_cost + pull.labor } else { 0 }
 }
 
 fn Step.rewired(self) -> Run {
@@ -57,16 +56,16 @@ fn choices_for(
 ) -> List<Choice> {
   var steps: List<Step> = [Step { run, pull: none }]
   for wire in known.sorted_by(wire => wire.gauge.rank()) {
-    if pull_for(run, wire) is some(pull) { steps.push(Step { run, pull }) }
+    if pull_for(run, wire, labor) is some(pull) { steps.push(Step { run, pull }) }
   }
 
-  steps.filter_map(step => choice_for(step, current, limit, labor))
+  steps.filter_map(step => choice_for(step, current, limit))
 }
 
-fn pull_for(run: Run, wire: Conductor) -> Pull? {
+fn pull_for(run: Run, wire: Conductor, labor: Labor) -> Pull? {
   if wire.material != run.conductor.material { return none }
   if wire.gauge.rank() <= run.conductor.gauge.rank() { return none }
-  Pull { wire, wire_cost: wire_cost(run.length, try wire.price) }
+  Pull { wire, wire_cost: wire_cost(run.length, try wire.price), labor: labor.units }
 }
 
 // Hundredths of a foot, at thousandths of a dollar a foot, come to thousandths of a cent.
@@ -75,11 +74,11 @@ fn wire_cost(length: Length, price: Price) -> Cents {
 }
 
 // Returns none if the run would be undersized, or over the limit by itself.
-fn choice_for(step: Step, current: Milliamps, limit: Limit, labor: Labor) -> Choice? {
+fn choice_for(step: Step, current: Milliamps, limit: Limit) -> Choice? {
   run = step.rewired()
   own_drop = run.own_drop(current)
   if not run.conductor.carries(current) or limit.is_exceeded_by(own_drop) { return none }
   drop = own_drop.to_i128() else panic("a drop within the limit fits in an i128")
   pulls = if step.pull is none { 0 } else { 1 }
-  Choice { step, totals: Totals { cost: step.cost(labor), pulls, drop } }
+  Choice { step, totals: Totals { cost: step.cost(), pulls, drop } }
 }

@@ -7,7 +7,9 @@ import ./checks { Finding }
 import ./details { CircuitName }
 import ./drops { Drop }
 import ./emails { Email }
+import ./estimates { Fix }
 import ./limits { Limit }
+import ./plans { Plan }
 import ./reviews { Checked, Review }
 import ./units { Milliamps }
 
@@ -27,6 +29,10 @@ pub fn write(review: Review, mail: [Email], limit: Limit) -> Text {
   add_list(edit out, "Superseded emails", superseded_lines(review, mail))
   add_list(edit out, "Unreadable emails", unreadable_lines(mail))
   out
+}
+
+pub fn add_plans(edit out: Text, fixes: [Fix], limit: Limit) {
+  add_list(edit out, "Plans", fixes.flat_map(fix => plan_lines(fix, limit)))
 }
 
 // Every line goes through here, since emails may hold escapes that would act on the terminal.
@@ -131,6 +137,32 @@ fn unreadable_lines(mail: [Email]) -> List<Text> {
   lines
 }
 
+fn plan_lines(fix: Fix, limit: Limit) -> List<Text> {
+  summary = match fix.outcome {
+    :planned(plan) => "{dollars_text(big.Integer.from_i128(plan.cost))}, "
+      + "leaving {volts_text(plan.drop)} ({percent_text(plan.drop, limit)})"
+    :too_many_runs => "no plan, since it has over {plans.max_runs} runs"
+    :no_wire_is_enough => "no plan, since no priced wire is enough"
+  }
+
+  mark = if fix.may_be_out_of_date { ", may be out of date" } else { "" }
+  var lines: List<Text> = ["{circuit_text(fix.name)}: {summary}{mark}"]
+  if fix.outcome is :planned(plan) { lines.append(pull_lines(plan)) }
+  lines
+}
+
+fn pull_lines(plan: Plan) -> List<Text> {
+  var lines = List<Text>()
+  for at, step in plan.steps {
+    pull = step.pull else continue
+    change = "{step.run.conductor.gauge} to {pull.wire.gauge} {pull.wire.material.name}"
+    cost = dollars_text(big.Integer.from_i128(step.cost()))
+    lines.push("  run {at + 1}: {tidy(step.run.length.text())} ft, {change}, {cost}")
+  }
+
+  lines
+}
+
 fn circuit_text(name: CircuitName) -> Text { "Panel {name.panel}, circuit {name.circuit}" }
 
 fn email_text(mail: [Email], at: Size) -> Text {
@@ -159,6 +191,12 @@ fn percent_text(drop: Drop, limit: Limit) -> Text {
   claim result == fixed_point_text(limit.percent_hundredths(drop).value(), 2) + "%"
 
   "{with_point(limit.percent_hundredths(drop), 2)}%"
+}
+
+fn dollars_text(cents: big.Integer) -> Text {
+  claim result == "$" + fixed_point_text(cents.value(), 2)
+
+  "${with_point(cents, 2)}"
 }
 
 fn with_point(count: big.Integer, places: Size) -> Text {

@@ -146,9 +146,7 @@ pub fn Review.circuits_to_fix(self) -> List<Checked> {
 }
 
 pub fn Review.needs_attention(self) -> Bool {
-  @fates.has(:unreadable) or @circuits.any(checked => {
-    checked.check.needs_fixing() or checked.check.findings.any(finding => finding.is_undersized)
-  })
+  @fates.has(:unreadable) or @circuits.any(checked => checked.check.has_fault())
 }
 
 fn entry_for(email: Email) -> Entry? {

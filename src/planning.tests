@@ -1,0 +1,214 @@
+// These tests run the real main with --plan, on a simulated machine.
+import server/scenarios { CommandResult, run_command, write_file }
+import ./main
+
+const usual = "mail --table table --volts 120 --max-drop 3"
+const header = "size,material,ohms_per_kft,ampacity,price_per_ft\n"
+
+const copper_rows = "14,copper,3.07,15,0.42\n12,copper,1.93,20,0.61\n10,copper,1.21,30,0.98\n"
+  + "8,copper,0.778,50,1.75\n6,copper,0.491,65,2.70\n4,copper,0.308,85,4.20\n"
+
+fn email(circuit: Int, runs: [Str], day: Int = 14) -> Text {
+  "From al@example.com\nDate: {day} Dec 2026 15:00 +0000\n\nPanel: LP-1\nCircuit: {circuit}\n"
+    + runs.map(run => "Run: {run}\n").join("")
+    + "\n"
+}
+
+fn with_job(rows: Str, mailbox: Str, scene: fn()) {
+  scenarios.run(main.main, autostart: false, () => {
+    write_file("table", header + rows)
+    write_file("mail", mailbox)
+    scene()
+  })
+}
+
+// The report and the exit code are the same as without --plan, and these sections follow.
+fn expect_plans(rows: Str, mailbox: Str, options: Str, exit_code: u8, sections: Str) {
+  with_job(rows, mailbox, () => {
+    plain = run_command(usual)
+    expect plain.exit_code == exit_code
+    expect run_command("{usual} {options}")
+      == CommandResult { exit_code, stdout: "{plain.stdout}\n{sections}\n" }
+  })
+}
+
+test "a circuit is planned if some priced wire is enough" with scenarios {
+  mailbox = email(14, ["900 ft, 10 AWG, copper, 24 A, gate heater"]) + email(12, [
+    "50 ft, 12 AWG, copper, 0 A, junction box",
+    "30 ft, 14 AWG, copper, 6 A, bench",
+    "45 ft, 14 AWG, copper, 10 A, saw",
+  ])
+  sections = """
+    Plans
+      Panel LP-1, circuit 12: $296.00, leaving 3.50 V (2.92%)
+        run 1: 50 ft, 12 AWG to 8 AWG copper, $132.50
+        run 2: 30 ft, 14 AWG to 10 AWG copper, $74.40
+        run 3: 45 ft, 14 AWG to 10 AWG copper, $89.10
+      Panel LP-1, circuit 14: no plan, since no priced wire is enough
+    """
+  expect_plans(copper_rows, mailbox, "--plan --labor 45", 1, sections)
+}
+
+fn corrected_job() -> Text {
+  email(3, ["140 ft, 14 AWG, copper, 8 A"])
+    + email(3, ["140 ft, 10 AWG, copper, 8 A"], day: 15)
+    + email(5, ["45 ft, 12, cu, 0 A", "40 ft, 12, cu, 0 A", "35 ft, 12, cu, 12 A, copier"])
+}
+
+test "a superseded email isn't planned, and labor is 0 if it's left out" with scenarios {
+  sections = """
+    Plans
+      Panel LP-1, circuit 5: $117.60, leaving 3.49 V (2.91%)
+        run 1: 45 ft, 12 AWG to 10 AWG copper, $44.10
+        run 2: 40 ft, 12 AWG to 10 AWG copper, $39.20
+        run 3: 35 ft, 12 AWG to 10 AWG copper, $34.30
+    """
+  expect_plans(copper_rows, corrected_job(), each("--plan", "--labor 0 --plan"), 1, sections)
+}
+
+test "with labor, it's cheaper to pull fewer runs in thicker wire" with scenarios {
+  sections = """
+    Plans
+      Panel LP-1, circuit 5: $252.25, leaving 3.49 V (2.91%)
+        run 2: 40 ft, 12 AWG to 8 AWG copper, $130.50
+        run 3: 35 ft, 12 AWG to 8 AWG copper, $121.75
+    """
+  expect_plans(copper_rows, corrected_job(), "--plan --labor 60.5", 1, sections)
+}
+
+test "undersized runs are pulled again in a wire that has a price" with scenarios {
+  rows = "2/0,aluminum,0.159,135,3.125\n1/0,aluminum,0.201,120,\n2,aluminum,0.319,90,1.8\n"
+    + "8,copper,0.778,50,1.75\n10,copper,1.21,30,0.981\n12,copper,1.93,20,\n"
+    + "14,copper,3.07,15,0.42\n"
+  mailbox = email(1, ["20 ft, 2 AWG, aluminum, 100 A, kiln"])
+    + email(2, ["10.5 ft, 14, cu, 0 A", "10.5 ft, 14, cu, 10 A", "5 ft, 12, cu, 8 A"])
+    + email(10, ["12 ft, 10 AWG, copper, 40 A, range"])
+  sections = """
+    Plans
+      Panel LP-1, circuit 1: $107.50, leaving 0.64 V (0.53%)
+        run 1: 20 ft, 2 AWG to 2/0 AWG aluminum, $107.50
+      Panel LP-1, circuit 2: $110.62, leaving 1.07 V (0.90%)
+        run 1: 10.5 ft, 14 AWG to 10 AWG copper, $55.31
+        run 2: 10.5 ft, 14 AWG to 10 AWG copper, $55.31
+      Panel LP-1, circuit 10: $66.00, leaving 0.75 V (0.63%)
+        run 1: 12 ft, 10 AWG to 8 AWG copper, $66.00
+    """
+  expect_plans(rows, mailbox, "--plan --labor 45", 1, sections)
+}
+
+test "ties go to fewer runs, then to less drop, then to thinner wire further out" with scenarios {
+  rows = "14,copper,3,15,0.5\n12,copper,2,20,1\n10,copper,1,30,2\n8,copper,0.5,50,4\n"
+  mailbox = email(1, ["30 ft, 12, cu, 0 A", "30 ft, 12, cu, 0 A", "60 ft, 12, cu, 10 A"])
+    + email(2, ["50 ft, 12, cu, 4 A", "50 ft, 12, cu, 8 A"])
+    + email(3, ["50 ft, 12, cu, 0 A", "50 ft, 12, cu, 10 A"])
+    + email(4, ["0 ft, 14, cu, 18 A"])
+  sections = """
+    Plans
+      Panel LP-1, circuit 1: $120.00, leaving 3.60 V (3.00%)
+        run 3: 60 ft, 12 AWG to 10 AWG copper, $120.00
+      Panel LP-1, circuit 2: $100.00, leaving 2.80 V (2.34%)
+        run 1: 50 ft, 12 AWG to 10 AWG copper, $100.00
+      Panel LP-1, circuit 3: $100.00, leaving 3.00 V (2.50%)
+        run 1: 50 ft, 12 AWG to 10 AWG copper, $100.00
+      Panel LP-1, circuit 4: $0.00, leaving 0.00 V (0.00%)
+        run 1: 0 ft, 14 AWG to 12 AWG copper, $0.00
+    """
+  expect_plans(rows, mailbox, "--plan", 1, sections)
+}
+
+test "a job with nothing to fix has no plans" with scenarios {
+  sections = """
+    Plans
+      none
+    """
+  expect_plans(copper_rows, email(3, ["40 ft, 12, cu, 8 A"]), "--plan --labor 45", 0, sections)
+}
+
+test "40 runs are planned, even if they may be out of date, and 41 aren't" with scenarios {
+  lengths = "110 11 12 6 14 11 6 9 7 12 9 14 6 7 16 15 15 12 9 14 10 8 7 10 16 7 15 9 7 7 6 9 "
+    + "16 12 13 13 10 8 9 15 8"
+  loads = "0.3 0.2 0.45 0.2 0.2 0.45 0.45 0.2 0.3 0.2 0.2 0.3 0.45 0.2 0.45 0.2 0.45 0.2 0.2 "
+    + "0.2 0.3 0.45 0.45 0.45 0.2 0.45 0.45 0.3 0.45 0.45 0.45 0.3 0.45 0.3 0.45 0.3 0.2 "
+    + "0.45 0.2 0.3 0.3"
+  amps = loads.words().list()
+  var runs = List<Text>()
+  for at, feet in lengths.words().list() { runs.push("{feet} ft, 12, cu, {amps[at]} A") }
+  mailbox = email(7, runs[..40].map(run => run[..]))
+    + email(9, runs.map(run => run[..]))
+    + email(7, ["about 60 ft, 12 AWG, copper, 8 A"], day: 15)
+  sections = """
+    Plans
+      Panel LP-1, circuit 7: $2089.30, leaving 3.60 V (3.00%), may be out of date
+        run 1: 110 ft, 12 AWG to 4 AWG copper, $482.00
+        run 2: 11 ft, 12 AWG to 4 AWG copper, $66.20
+        run 3: 12 ft, 12 AWG to 4 AWG copper, $70.40
+        run 4: 6 ft, 12 AWG to 4 AWG copper, $45.20
+        run 5: 14 ft, 12 AWG to 4 AWG copper, $78.80
+        run 6: 11 ft, 12 AWG to 4 AWG copper, $66.20
+        run 7: 6 ft, 12 AWG to 4 AWG copper, $45.20
+        run 8: 9 ft, 12 AWG to 4 AWG copper, $57.80
+        run 9: 7 ft, 12 AWG to 4 AWG copper, $49.40
+        run 10: 12 ft, 12 AWG to 4 AWG copper, $70.40
+        run 11: 9 ft, 12 AWG to 4 AWG copper, $57.80
+        run 12: 14 ft, 12 AWG to 4 AWG copper, $78.80
+        run 13: 6 ft, 12 AWG to 4 AWG copper, $45.20
+        run 14: 7 ft, 12 AWG to 4 AWG copper, $49.40
+        run 15: 16 ft, 12 AWG to 4 AWG copper, $87.20
+        run 16: 15 ft, 12 AWG to 4 AWG copper, $83.00
+        run 17: 15 ft, 12 AWG to 6 AWG copper, $60.50
+        run 18: 12 ft, 12 AWG to 6 AWG copper, $52.40
+        run 19: 9 ft, 12 AWG to 6 AWG copper, $44.30
+        run 20: 14 ft, 12 AWG to 4 AWG copper, $78.80
+        run 21: 10 ft, 12 AWG to 6 AWG copper, $47.00
+        run 22: 8 ft, 12 AWG to 6 AWG copper, $41.60
+        run 23: 7 ft, 12 AWG to 6 AWG copper, $38.90
+        run 24: 10 ft, 12 AWG to 6 AWG copper, $47.00
+        run 25: 16 ft, 12 AWG to 6 AWG copper, $63.20
+        run 26: 7 ft, 12 AWG to 6 AWG copper, $38.90
+        run 27: 15 ft, 12 AWG to 6 AWG copper, $60.50
+        run 28: 9 ft, 12 AWG to 6 AWG copper, $44.30
+        run 29: 7 ft, 12 AWG to 6 AWG copper, $38.90
+      Panel LP-1, circuit 9: no plan, since it has over 40 runs
+    """
+  expect_plans(copper_rows, mailbox, "--plan --labor 20", 1, sections)
+}
+
+test "a circuit with no plan is marked if it may be out of date" with scenarios {
+  mailbox = email(1, ["900 ft, 10, cu, 24 A"]) + email(1, ["?"], day: 15)
+  with_job(copper_rows, mailbox, () => {
+    expect run_command("{usual} --plan").stdout
+      .contains("circuit 1: no plan, since no priced wire is enough, may be out of date\n")
+  })
+}
+
+test "a circuit of over 40 runs that's sound isn't mentioned" with scenarios {
+  with_job(copper_rows, email(1, List.filled(41, "1 ft, 12, cu, 0.1 A")), () => {
+    result = run_command("{usual} --plan")
+    expect result.exit_code == 0 and result.stdout.contains("\nPlans\n  none\n")
+  })
+}
+
+test "a missing column or a bad price refuses the table, but only with --plan" with scenarios {
+  text = each("size,material,ohms_per_kft,ampacity\n12,cu,1.93,20\n", "{header}12,cu,1.93,20,0\n")
+  with_job("", email(3, ["40 ft, 12 AWG, copper, 8 A"]), () => {
+    write_file("table", text)
+    expect run_command(usual).exit_code == 0
+    result = run_command("{usual} --plan")
+    expect result.exit_code == 2 and result.stdout == "" and result.stderr.contains("price_per_ft")
+  })
+}
+
+test "the labor is checked, and needs --plan" with scenarios {
+  options = each(
+    "--labor 45",
+    "--labor 0",
+    "--plan --labor -1",
+    "--plan --labor 1.005",
+    "--plan --labor $45",
+    "--plan --labor",
+  )
+  with_job(copper_rows, "", () => {
+    result = run_command("{usual} {options}")
+    expect result.exit_code == 2 and result.stdout == "" and result.stderr.contains("--labor")
+  })
+}
