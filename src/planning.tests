@@ -45,6 +45,12 @@ test "a circuit is planned if some priced wire is enough" with scenarios {
         run 2: 30 ft, 14 AWG to 10 AWG copper, $74.40
         run 3: 45 ft, 14 AWG to 10 AWG copper, $89.10
       Panel LP-1, circuit 14: no plan, since no priced wire is enough
+
+    Cost of the plans
+      10 AWG copper: 75 ft, $73.50
+      8 AWG copper: 50 ft, $87.50
+      Labor: $135.00
+      Total: $296.00 (incomplete)
     """
   expect_plans(copper_rows, mailbox, "--plan --labor 45", 1, sections)
 }
@@ -62,6 +68,11 @@ test "a superseded email isn't planned, and labor is 0 if it's left out" with sc
         run 1: 45 ft, 12 AWG to 10 AWG copper, $44.10
         run 2: 40 ft, 12 AWG to 10 AWG copper, $39.20
         run 3: 35 ft, 12 AWG to 10 AWG copper, $34.30
+
+    Cost of the plans
+      10 AWG copper: 120 ft, $117.60
+      Labor: $0.00
+      Total: $117.60
     """
   expect_plans(copper_rows, corrected_job(), each("--plan", "--labor 0 --plan"), 1, sections)
 }
@@ -72,6 +83,11 @@ test "with labor, it's cheaper to pull fewer runs in thicker wire" with scenario
       Panel LP-1, circuit 5: $252.25, leaving 3.49 V (2.91%)
         run 2: 40 ft, 12 AWG to 8 AWG copper, $130.50
         run 3: 35 ft, 12 AWG to 8 AWG copper, $121.75
+
+    Cost of the plans
+      8 AWG copper: 75 ft, $131.25
+      Labor: $121.00
+      Total: $252.25
     """
   expect_plans(copper_rows, corrected_job(), "--plan --labor 60.5", 1, sections)
 }
@@ -92,6 +108,13 @@ test "undersized runs are pulled again in a wire that has a price" with scenario
         run 2: 10.5 ft, 14 AWG to 10 AWG copper, $55.31
       Panel LP-1, circuit 10: $66.00, leaving 0.75 V (0.63%)
         run 1: 12 ft, 10 AWG to 8 AWG copper, $66.00
+
+    Cost of the plans
+      10 AWG copper: 21 ft, $20.62
+      8 AWG copper: 12 ft, $21.00
+      2/0 AWG aluminum: 20 ft, $62.50
+      Labor: $180.00
+      Total: $284.12
     """
   expect_plans(rows, mailbox, "--plan --labor 45", 1, sections)
 }
@@ -112,6 +135,12 @@ test "ties go to fewer runs, then to less drop, then to thinner wire further out
         run 1: 50 ft, 12 AWG to 10 AWG copper, $100.00
       Panel LP-1, circuit 4: $0.00, leaving 0.00 V (0.00%)
         run 1: 0 ft, 14 AWG to 12 AWG copper, $0.00
+
+    Cost of the plans
+      12 AWG copper: 0 ft, $0.00
+      10 AWG copper: 160 ft, $320.00
+      Labor: $0.00
+      Total: $320.00
     """
   expect_plans(rows, mailbox, "--plan", 1, sections)
 }
@@ -120,6 +149,10 @@ test "a job with nothing to fix has no plans" with scenarios {
   sections = """
     Plans
       none
+
+    Cost of the plans
+      Labor: $0.00
+      Total: $0.00
     """
   expect_plans(copper_rows, email(3, ["40 ft, 12, cu, 8 A"]), "--plan --labor 45", 0, sections)
 }
@@ -169,8 +202,30 @@ test "40 runs are planned, even if they may be out of date, and 41 aren't" with 
         run 28: 9 ft, 12 AWG to 6 AWG copper, $44.30
         run 29: 7 ft, 12 AWG to 6 AWG copper, $38.90
       Panel LP-1, circuit 9: no plan, since it has over 40 runs
+
+    Cost of the plans
+      6 AWG copper: 125 ft, $337.50
+      4 AWG copper: 279 ft, $1171.80
+      Labor: $580.00
+      Total: $2089.30 (incomplete)
     """
   expect_plans(copper_rows, mailbox, "--plan --labor 20", 1, sections)
+}
+
+test "a job's total doesn't overflow" with scenarios {
+  rows = "14,cu,3,15,\n12,cu,0.000001,20,9223372036854775.807\n"
+  runs = List.filled(40, "90000000000000000 ft, 14, cu, 0 A")
+  mailbox = List.filled_by(60, circuit => {
+    email(circuit, runs[1..] + ["90000000000000000 ft, 14, cu, 16 A"])
+  })
+
+  with_job(rows, mailbox.join(""), () => {
+    result = run_command("mail --table table --volts 90000000000000000 --max-drop 3 --plan")
+    dollars = "$1992248359960631574312000000000000000.00"
+    expect result.stdout.ends_with(
+      "  12 AWG copper: 216000000000000000000 ft, {dollars}\n  Labor: $0.00\n  Total: {dollars}\n"
+    )
+  })
 }
 
 test "a circuit with no plan is marked if it may be out of date" with scenarios {

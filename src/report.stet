@@ -33,6 +33,7 @@ pub fn write(review: Review, mail: [Email], limit: Limit) -> Text {
 
 pub fn add_plans(edit out: Text, fixes: [Fix], limit: Limit) {
   add_list(edit out, "Plans", fixes.flat_map(fix => plan_lines(fix, limit)))
+  add_list(edit out, "Cost of the plans", cost_lines(fixes))
 }
 
 // Every line goes through here, since emails may hold escapes that would act on the terminal.
@@ -160,6 +161,19 @@ fn pull_lines(plan: Plan) -> List<Text> {
     lines.push("  run {at + 1}: {tidy(step.run.length.text())} ft, {change}, {cost}")
   }
 
+  lines
+}
+
+fn cost_lines(fixes: [Fix]) -> List<Text> {
+  bill = estimates.bill_for(fixes)
+  mark = if estimates.is_complete(fixes) { "" } else { " (incomplete)" }
+  var lines = bill.purchases.map(each => {
+    feet = tidy(with_point(each.length, 2))
+    "{each.wire.gauge} {each.wire.material.name}: {feet} ft, {dollars_text(each.cost)}"
+  })
+
+  lines.push("Labor: {dollars_text(bill.labor)}")
+  lines.push("Total: {dollars_text(bill.total)}{mark}")
   lines
 }
 
