@@ -55,3 +55,10 @@ test "the search agrees with trying every way" (seed: u64) {
     expect cheapest(menus, max_drop) == by_trying_all(menus, max_drop)
   }
 }
+
+test "a cent may be worth less than any drop, and the totals may be vast" {
+  vast = i128(1) << 115
+  menus: List<Menu> = [[keep, pull(vast + 1, 3)], [keep, pull(vast, 5)], [keep, pull(vast + 2, 5)]]
+  max_drop = each(12, 13, 18, 20, 23, 25, 30, vast)
+  expect cheapest(menus, max_drop) == by_trying_all(menus, max_drop)
+}
