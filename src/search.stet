@@ -29,25 +29,28 @@ fn Picks.list(self) -> List<Size> {
 
 data Partial { totals: Totals, picks: Frozen<Picks> }
 
+data Whole { totals: Totals, picks: List<Size> }
+
 // Returns a position in each menu, or none if every way exceeds `max_drop`. Of two ways with the
 // same totals, it takes the one with the earlier choice in the last menu where they differ.
 pub fn cheapest(menus: [Menu], max_drop: i128) -> List<Size>? {
   if menus.any(menu => menu.is_empty()) or not is_enough(menus, 0, max_drop) { return none }
   rate = exchange_rate(menus, max_drop)
-  least_score = menus.sum(menu => best_value(menu, rate).score(rate))
 
   // A tight budget is far quicker to search, so it starts near the least that a plan could cost.
-  least_cost = max((least_score - max_drop) / max(rate, 1), 0)
+  least_cost = max((least_score(menus, rate) - max_drop) / max(rate, 1), 0)
   var budget = least_cost + 1
   loop {
-    slack = rate * budget + max_drop - least_score
-    found = frontier_of(menus, max_drop, rate, slack).first()
-    if found is some(best) and (best.totals.cost <= budget or rate == 0) {
-      return best.picks.list()
+    found = best_within(menus, max_drop, bounds_for(menus, max_drop, budget, rate))
+    next_budget = budget + 3 * (budget - least_cost)
+    best = found else {
+      budget = next_budget
+      continue
     }
 
-    budget += 3 * (budget - least_cost)
-    if found is some(best) { budget = min(budget, best.totals.cost) }
+    // At a rate of 0, the budget ruled nothing out.
+    if best.totals.cost <= budget or rate == 0 { return best.picks }
+    budget = min(next_budget, best.totals.cost)
   }
 }
 
@@ -59,6 +62,12 @@ fn best_value(menu: [Totals], rate: i128) -> Totals {
   menu.min_by(choice => choice.score(rate)) else panic("no menu is empty")
 }
 
+fn least_score(menus: [Menu], rate: i128) -> i128 {
+  var total: i128 = 0
+  for menu in menus { total += best_value(menu, rate).score(rate) }
+  total
+}
+
 // Whether the choices with the lowest scores are within the limit.
 fn is_enough(menus: [Menu], rate: i128, max_drop: i128) -> Bool {
   menus.sum(menu => best_value(menu, rate).drop) <= max_drop
@@ -66,9 +75,9 @@ fn is_enough(menus: [Menu], rate: i128, max_drop: i128) -> Bool {
 
 // Any rate gives the same plan, but the highest that's enough rules out the most others.
 fn exchange_rate(menus: [Menu], max_drop: i128) -> i128 {
-  // This leaves room for the scores, and for a budget that overshoots.
-  most_cost =
-    menus.sum(menu => menu.map(choice => choice.cost).max() else panic("no menu is empty"))
+  most_cost = menus.sum(menu => menu.map(each => each.cost).max() else panic("no menu is empty"))
+
+  // The second limit leaves room for the scores, even those of a budget that overshoots.
   var enough: i128 = 0, too_high = min(max_drop + 2, i128.max_value() / 8 / (most_cost + 1))
   while too_high - enough > 1 {
     rate = (enough + too_high) / 2
@@ -78,46 +87,102 @@ fn exchange_rate(menus: [Menu], max_drop: i128) -> i128 {
   enough
 }
 
-// Leaves out the plans that score over `slack` more than the lowest that these menus could.
-fn frontier_of(menus: [Menu], max_drop: i128, rate: i128, slack: i128) -> List<Partial> {
+// A partial plan that scores more than this can't be finished within the budget and the limit.
+data Bound { rate: i128, max_score: i128 }
+
+// Returns the bounds for a plan that has no runs yet. The rates on either side of the best one
+// rule out the plans that have spent too little, or too much, for the other runs to make up for.
+fn bounds_for(menus: [Menu], max_drop: i128, budget: Cents, best_rate: i128) -> List<Bound> {
+  rates = [best_rate, best_rate - best_rate / 4, best_rate + best_rate / 4, 0]
+  rates.map(rate => Bound { rate, max_score: rate * budget + max_drop - least_score(menus, rate) })
+}
+
+fn Totals.is_within(self, bounds: [Bound]) -> Bool {
+  bounds.all(bound => @score(bound.rate) <= bound.max_score)
+}
+
+// If every run has the same current, a frontier can double with each one. So the two halves of the
+// circuit have their own, and each plan for the far half gets the best near half that it allows.
+fn best_within(menus: [Menu], max_drop: i128, bounds: [Bound]) -> Whole? {
+  half = menus.size / 2
+  near_plans = frontier_of(menus[..half], bounds)
+  var best: Whole? = none
+  for far in frontier_of(menus[half..], bounds) {
+    at = near_plans.partition_point(near => near.totals.drop + far.totals.drop > max_drop)
+    near = near_plans.get(at) else continue
+    totals = near.totals.plus(far.totals)
+    if best is some(other) and other.totals.rank() < totals.rank() { continue }
+    whole = Whole { totals, picks: near.picks.list() + far.picks.list() }
+    if not (best is some(other) and other.wins_tie_with(whole)) { best = whole }
+  }
+
+  best
+}
+
+fn Whole.wins_tie_with(self, other: Whole) -> Bool {
+  @totals == other.totals and @picks.reversed() < other.picks.reversed()
+}
+
+// Returns the frontier in order of rank, so with the most drop first.
+fn frontier_of(menus: [Menu], first_bounds: [Bound]) -> List<Partial> {
   start = Partial { totals: Totals { cost: 0, pulls: 0, drop: 0 }, picks: Frozen.of(:nothing) }
-  var frontier: List<Partial> = [start], bounds = Bounds { max_drop, rate, max_score: slack }
+  var frontier: List<Partial> = [start], bounds = copy first_bounds
   for menu in menus {
-    bounds.max_score += best_value(menu, rate).score(rate)
-    frontier = unbeaten(extended(frontier, menu, bounds))
+    bounds = bounds.map(bound => bound.after(menu))
+    frontier = extended(frontier, menu, bounds)
   }
 
   frontier
 }
 
-data Bounds { max_drop: i128, rate: i128, max_score: i128 }
-
-fn Bounds.allow(self, totals: Totals) -> Bool {
-  totals.drop <= @max_drop and totals.score(@rate) <= @max_score
+fn Bound.after(self, menu: [Totals]) -> Bound {
+  Bound { ..self, max_score: @max_score + best_value(menu, @rate).score(@rate) }
 }
 
-// Adds each choice to each plan. The sort is stable, so a tie leaves the earlier choice ahead.
-fn extended(frontier: [Partial], menu: [Totals], bounds: Bounds) -> List<Partial> {
-  var longer = List<Partial>()
+// Returns the frontier for one more run.
+fn extended(shorter: [Partial], menu: [Totals], bounds: [Bound]) -> List<Partial> {
+  var frontier = List<Partial>()
   for pick, choice in menu {
-    for partial in frontier {
-      totals = partial.totals.plus(choice)
-      if not bounds.allow(totals) { continue }
-      longer.push(Partial { totals, picks: Frozen.of(:after(partial.picks, pick)) })
+    if shorter.any(partial => partial.totals.plus(choice).is_within(bounds)) {
+      frontier = merged(frontier, shorter, pick, choice, bounds)
     }
   }
 
-  longer.sort_by(partial => partial.totals.rank())
-  longer
+  frontier
+}
+
+// Adds one choice to each of the shorter plans, and merges them into the frontier for the earlier
+// choices, which win ties. That's several times as fast as making them all and then sorting.
+fn merged(
+  earlier: [Partial],
+  shorter: [Partial],
+  pick: Size,
+  choice: Totals,
+  bounds: [Bound],
+) -> List<Partial> {
+  var frontier = List<Partial>(), next = 0
+  for partial in shorter {
+    totals = partial.totals.plus(choice)
+    if not totals.is_within(bounds) { continue }
+    while next < earlier.size and earlier[next].totals.rank() <= totals.rank() {
+      if is_unbeaten(earlier[next].totals, frontier) { frontier.push(earlier[next]) }
+      next += 1
+    }
+
+    if is_unbeaten(totals, frontier) {
+      frontier.push(Partial { totals, picks: Frozen.of(:after(partial.picks, pick)) })
+    }
+  }
+
+  for at in next..earlier.size {
+    if is_unbeaten(earlier[at].totals, frontier) { frontier.push(earlier[at]) }
+  }
+
+  frontier
 }
 
 // However a plan is finished, one that's ranked ahead of it and has no more drop would do better.
-fn unbeaten(ranked: [Partial]) -> List<Partial> {
-  var kept = List<Partial>()
-  for partial in ranked {
-    if kept.last() is some(ahead) and ahead.totals.drop <= partial.totals.drop { continue }
-    kept.push(partial)
-  }
-
-  kept
+fn is_unbeaten(totals: Totals, ahead: [Partial]) -> Bool {
+  last = ahead.last() else return true
+  totals.drop < last.totals.drop
 }

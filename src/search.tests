@@ -62,3 +62,41 @@ test "a cent may be worth less than any drop, and the totals may be vast" {
   max_drop = each(12, 13, 18, 20, 23, 25, 30, vast)
   expect cheapest(menus, max_drop) == by_trying_all(menus, max_drop)
 }
+
+// The costs and the pulls that can be reached are few, so this keeps the best way to each of them.
+fn by_every_cost(menus: [Menu], max_drop: i128) -> List<Size>? {
+  var ways = Map<(Cents, Int), (i128, List<Size>)>()
+  ways[(0, 0)] = (0, [])
+  for menu in menus {
+    var longer = Map<(Cents, Int), (i128, List<Size>)>()
+    for (cost, pulls), (drop, last_first) in ways {
+      for pick, choice in menu {
+        key = (cost + choice.cost, pulls + choice.pulls)
+        way: (i128, List<Size>) = (drop + choice.drop, [pick] + last_first)
+        if not (longer.get(key) is some(other) and other < way) { longer[key] = way }
+      }
+    }
+
+    ways = longer
+  }
+
+  allowed = ways.entry_list().filter(entry => entry.value.0 <= max_drop)
+  (try allowed.min_by(entry => entry.key)).value.1.reversed()
+}
+
+// As with real wire, each size costs more and saves less than the one before.
+test "the search agrees with a table of every cost, on long circuits" (seed: u64) {
+  var rng = random.new(seed)
+  labor = rng.below(3)
+  currents = 1 + rng.below(3)
+  menus = List.filled_by(8 + rng.below(9), _ => {
+    length = rng.below(4)
+    drop = 1000 * length * (1 + rng.below(currents))
+    List.filled_by(4, size => {
+      if size == 0 { Totals { ..keep, drop } } else { pull(length * size + labor, drop >> size) }
+    })
+  })
+
+  max_drop = menus.sum(menu => menu[0].drop) * rng.below(100) / 100
+  expect cheapest(menus, max_drop) == by_every_cost(menus, max_drop)
+}
