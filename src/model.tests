@@ -3,14 +3,15 @@ import server/scenarios { run_command, write_file }
 import ./main
 
 // Resistances are in millionths of an ohm per 1,000 feet, and ampacities in thousandths of an amp.
-// Each material goes from thin to thick.
-table Wire    | size: Str   | material: Str | resistance: Int | ampacity: Int {
-  copper_14   | "14 AWG"    | "copper"      | 3_070_000       | 15_000
-  copper_12   | "12 AWG"    | "copper"      | 2_000_000       | 20_000
-  copper_1_0  | "1/0 AWG"   | "copper"      | 122_047         | 52_125
-  copper_250  | "250 kcmil" | "copper"      | 50_000          | 255_000
-  aluminum_12 | "12 AWG"    | "aluminum"    | 3_180_000       | 15_000
-  aluminum_8  | "8 AWG"     | "aluminum"    | 1_280_000       | 40_000
+// Prices are in thousandths of a dollar a foot. Each material goes from thin to thick.
+table Wire    | size: Str   | material: Str | resistance: Int | ampacity: Int | price: Int? {
+  copper_14   | "14 AWG"    | "copper"      | 3_070_000       | 15_000        | 420
+  copper_12   | "12 AWG"    | "copper"      | 2_000_000       | 20_000        | 613
+  copper_10   | "10 AWG"    | "copper"      | 1_210_000       | 30_000        | none
+  copper_1_0  | "1/0 AWG"   | "copper"      | 122_047         | 52_125        | 4_000
+  copper_250  | "250 kcmil" | "copper"      | 50_000          | 255_000       | 9_999
+  aluminum_12 | "12 AWG"    | "aluminum"    | 3_180_000       | 15_000        | none
+  aluminum_8  | "8 AWG"     | "aluminum"    | 1_280_000       | 40_000        | 507
 }
 
 // `rank` is the panel's place in the report, so the first two are the same panel.
@@ -91,10 +92,11 @@ const joined_line = "Thanks, AlFrom bo@y Mon Jan 4 09:00:00 2027"
 
 fn table_file() -> Text {
   rows = Wire.all.reversed().map(wire => {
-    "{wire.size},{wire.material},{figure(wire.resistance, 6)},{figure(wire.ampacity, 3)}\n"
+    price = if wire.price is some(count) { figure(count, 3) } else { "" }
+    "{wire.size},{wire.material},{figure(wire.resistance, 6)},{figure(wire.ampacity, 3)},{price}\n"
   })
 
-  "size,material,ohms_per_kft,ampacity\n" + rows.join("")
+  "size,material,ohms_per_kft,ampacity,price_per_ft\n" + rows.join("")
 }
 
 fn message(note: Note) -> Text {
@@ -229,6 +231,11 @@ data Expected {
   unreadable: List<Text> = [],
 }
 
+fn unread_correction(notes: [Note], note: Note) -> Int? {
+  at = try latest(notes, note.panel.rank, note.circuit, false)
+  if notes[at].hour >= note.hour { at } else { none }
+}
+
 fn Expected.add_circuit(edit self, notes: [Note], used: Int) {
   note = notes[used]
   legs = note.legs
@@ -244,8 +251,7 @@ fn Expected.add_circuit(edit self, notes: [Note], used: Int) {
 
   verdict = if over.is_empty() { "drop within the limit" } else { "OVER THE LIMIT" }
   var text = "{title(note)} {verdict}\nFrom {label(notes, used)}\n"
-  unread = latest(notes, note.panel.rank, note.circuit, false)
-  if unread is some(at) and notes[at].hour >= note.hour {
+  if unread_correction(notes, note) is some(at) {
     text += "May be out of date: {label(notes, at)} couldn't be read\n"
   }
 
@@ -259,14 +265,20 @@ fn Expected.add_circuit(edit self, notes: [Note], used: Int) {
   }
 }
 
-fn expected_for(notes: [Note], allowed: Allowed) -> Expected {
-  var expected = Expected { allowed }
+fn used_in_order(notes: [Note]) -> List<Int> {
+  var used = List<Int>()
   for rank in 0..=2 {
     for circuit in 1..=3 {
-      if latest(notes, rank, circuit, true) is some(used) { expected.add_circuit(notes, used) }
+      if latest(notes, rank, circuit, true) is some(at) { used.push(at) }
     }
   }
 
+  used
+}
+
+fn expected_for(notes: [Note], allowed: Allowed) -> Expected {
+  var expected = Expected { allowed }
+  for used in used_in_order(notes) { expected.add_circuit(notes, used) }
   for at, note in notes {
     if note.problem() is some(problem) {
       expected.unreadable.push("{label(notes, at)}: {problem}")
@@ -294,6 +306,81 @@ fn Expected.report(self, email_count: Int) -> Text {
     """
 }
 
+fn is_sound(legs: [Leg], allowed: Allowed) -> Bool {
+  every at in 0..legs.size {
+    not allowed.is_over(drop_at(legs, at)) and current(legs, at) <= legs[at].wire.ampacity
+  }
+}
+
+// Every way to keep each leg's wire or pull a thicker one, whether or not that's enough.
+fn rewirings(legs: [Leg]) -> List<List<Leg>> {
+  last = legs.last() else return [[]]
+  wires = Wire.all.filter(wire => {
+    is_thicker = wire.material == last.wire.material and Int(wire) > Int(last.wire)
+    wire == last.wire or (is_thicker and wire.price is not none)
+  })
+
+  rewirings(legs[..legs.size - 1]).flat_map(way => wires.map(wire => way + [Leg { ..last, wire }]))
+}
+
+fn pulled(legs: [Leg], way: [Leg]) -> List<Leg> {
+  List.filled_by(legs.size, at => at).filter(at => way[at] != legs[at]).map(at => way[at])
+}
+
+fn Leg.wire_cents(self) -> Int {
+  (@length() * (@wire.price else panic("only a priced wire is pulled"))).ceil_div(1000)
+}
+
+fn cents_for(pulls: [Leg], labor: Int) -> Int { pulls.sum(leg => leg.wire_cents() + labor) }
+fn dollars(cents: Int) -> Text { "${fixed(cents, 2)}" }
+
+fn best_rewiring(legs: [Leg], allowed: Allowed, labor: Int) -> List<Leg>? {
+  rewirings(legs)
+    .filter(way => is_sound(way, allowed))
+    .min_by(
+      way => (
+        cents_for(pulled(legs, way), labor),
+        pulled(legs, way).size,
+        drop_at(way, way.size - 1),
+        way.reversed().map(leg => Int(leg.wire)),
+      )
+    )
+}
+
+fn expected_plans(notes: [Note], allowed: Allowed, labor: Int) -> Text {
+  var lines = List<Text>(), pulls = List<Leg>(), incomplete = ""
+  for note in used_in_order(notes).map(used => notes[used]) {
+    if is_sound(note.legs, allowed) { continue }
+    mark = if unread_correction(notes, note) is none { "" } else { ", may be out of date" }
+    way = best_rewiring(note.legs, allowed, labor) else {
+      lines.push("{title(note)} no plan, since no priced wire is enough{mark}")
+      incomplete = " (incomplete)"
+      continue
+    }
+
+    left = drop_at(way, way.size - 1)
+    cost = dollars(cents_for(pulled(note.legs, way), labor))
+    lines.push("{title(note)} {cost}, leaving {volts(left)} ({allowed.percent(left)}){mark}")
+    for at, leg in way {
+      if leg == note.legs[at] { continue }
+      change = "{note.legs[at].wire.size} to {leg.wire.size} {leg.wire.material}"
+      lines.push("run {at + 1}: {feet(leg.length())}, {change}, {dollars(cents_for([leg], labor))}")
+      pulls.push(leg)
+    }
+  }
+
+  var text = "\nPlans\n{or_none(lines)}\nCost of the plans\n"
+  for wire in Wire.all {
+    legs = pulls.filter(leg => leg.wire == wire)
+    if legs.is_empty() { continue }
+    length = feet(legs.sum(leg => leg.length()))
+    text += "{wire.size} {wire.material}: {length}, {dollars(cents_for(legs, 0))}\n"
+  }
+
+  text += "Labor: {dollars(labor * pulls.size)}\n"
+  text + "Total: {dollars(cents_for(pulls, labor))}{incomplete}"
+}
+
 fn or_none(lines: [Text]) -> Text {
   if lines.is_empty() { "none" } else { lines.join("\n") }
 }
@@ -302,15 +389,22 @@ fn without_spacing(text: Str) -> List<Text> {
   text.lines().filter(line => not line.is_blank()).map(line => line.words().list().join(" "))
 }
 
-fn compare_with_model(notes: [Note], allowed: Allowed) {
+// Plans are asked for if there's a cost of labor, which is in cents.
+fn compare_with_model(notes: [Note], allowed: Allowed, labor: Int? = none) {
   expected = expected_for(notes, allowed)
   is_clean = (expected.to_fix + expected.undersized + expected.unreadable).is_empty()
-  options = "--volts {figure(allowed.voltage, 2)} --max-drop {figure(allowed.percentage, 2)}"
+  var options = "--volts {figure(allowed.voltage, 2)} --max-drop {figure(allowed.percentage, 2)}"
+  var report = expected.report(notes.size)
+  if labor is some(cents) {
+    options += " --plan --labor {figure(cents, 2)}"
+    report += expected_plans(notes, allowed, cents)
+  }
+
   scenarios.run(main.main, autostart: false, () => {
     write_file("table", table_file())
     write_file("mail", notes.map(message).join(""))
     result = run_command("mail --table table {options}")
-    expect without_spacing(result.stdout) == without_spacing(expected.report(notes.size))
+    expect without_spacing(result.stdout) == without_spacing(report)
     expect result.exit_code == if is_clean { 0 } else { 1 }
   })
 }
@@ -332,4 +426,48 @@ test "emails with only their details match the model" (notes: List<Note>, allowe
     notes.map(note => Note { ..note, opening: :nothing, ending: :nothing }),
     allowed,
   )
+}
+
+// The model tries every rewiring, so circuits are cut to five legs. Most emails are made readable.
+fn for_planning(notes: [Note]) -> List<Note> {
+  notes.map(note => Note {
+    ..note,
+    opening: :nothing,
+    legs: note.legs.first_items(5),
+    ending: if note.ending is :bad_run { :bad_run } else { :nothing },
+  })
+}
+
+test "the plans match the model" (notes: List<Note>, allowed: Allowed, labor: u16) with scenarios {
+  compare_with_model(for_planning(notes), allowed, labor)
+}
+
+// At this limit most circuits need a plan, and in one panel more of them may be out of date.
+test "the plans at 3% of 120 V match the model" (notes: List<Note>, labor: u16) with scenarios {
+  in_one_panel = for_planning(notes).map(note => Note { ..note, panel: :lp_2 })
+  compare_with_model(in_one_panel, Allowed { voltage: 12_000, percentage: 300 }, labor)
+}
+
+// This follows the printed plan as a foreman would, and uses none of the model's answers.
+test "a circuit that's rewired as its plan says is sound" (note: Note, first: Leg, labor: u16)
+    with scenarios {
+  var sent = Note { ..note, opening: :nothing, legs: [first] + note.legs, ending: :nothing }
+  command = "mail --table table --volts 120 --max-drop 3 --plan --labor {figure(labor, 2)}"
+  scenarios.run(main.main, autostart: false, () => {
+    write_file("table", table_file())
+    original = message(sent)
+    write_file("mail", original)
+    printed = run_command(command).stdout
+    if printed.contains("no plan") { return }
+    for at, edit leg in sent.legs {
+      line =
+        printed.lines().first_where(line => line.starts_with("    run {at + 1}: ")) else continue
+      leg.wire = Wire.all.first_where(wire => line.contains(" to {wire.size} {wire.material},"))
+        else panic("a plan names a wire from the table")
+    }
+
+    write_file("mail", original + message(sent))
+    result = run_command(command)
+    expect result.exit_code == 0 and result.stdout.contains("\nPlans\n  none\n")
+  })
 }
