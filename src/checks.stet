@@ -21,6 +21,13 @@ pub spec fn is_over_at(runs: [Run], at: Int, limit: Limit) -> Bool {
   0 <= at < runs.size and limits.exceeds(drops.drop_after(runs, at + 1), limit)
 }
 
+// Whether a point is over the limit or a run is undersized.
+pub spec fn has_fault(runs: [Run], limit: Limit) -> Bool {
+  any at, run in runs {
+    is_over_at(runs, at, limit) or drops.current_in(runs, at) > run.conductor.ampacity.units
+  }
+}
+
 // Whether every figure in a check is the right one for these runs.
 pub spec fn is_check_of(checked: Check, runs: [Run], known: [Conductor], limit: Limit) -> Bool {
   checked.findings.size == runs.size and every at in 0..runs.size {
@@ -43,6 +50,8 @@ spec fn is_finding_at(finding: Finding, runs: [Run], at: Int, known: [Conductor]
 pub fn check(runs: [Run], known: [Conductor], limit: Limit) -> Check {
   claim is_check_of(result, runs, known, limit)
   claim result.needs_fixing() == any at in 0..runs.size { is_over_at(runs, at, limit) }
+  claim result.has_fault() == has_fault(runs, limit)
+  claim result.runs() == runs
   claim result.findings.size == runs.size
   claim every at, finding in result.findings {
     finding.run == runs[at]

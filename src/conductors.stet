@@ -119,7 +119,7 @@ pub spec fn is_smallest(
 }
 
 // The trade's order of sizes: 14, 12 … 1, then 1/0 … 4/0, then 250 kcmil and up.
-spec fn is_thinner(a: Gauge, b: Gauge) -> Bool {
+pub spec fn is_thinner(a: Gauge, b: Gauge) -> Bool {
   match (a, b) {
     (:awg(x), :awg(y)) => x > y
     (:aught(x), :aught(y)) => x < y

@@ -11,6 +11,8 @@ import ./units { Labor, Length }
 pub data Fix { name: CircuitName, may_be_out_of_date: Bool, outcome: Outcome }
 
 pub fn fixes_for(circuits: [Checked], known: [Conductor], limit: Limit, labor: Labor) -> List<Fix> {
+  claim every fix in result { adds_up(fix) }
+
   circuits.filter(checked => checked.check.has_fault()).map(checked => Fix {
     name: checked.name,
     may_be_out_of_date: checked.unread_correction is not none,
@@ -26,10 +28,31 @@ pub data Bill { purchases: List<Purchase>, labor: big.Integer, total: big.Intege
 
 pub fn is_complete(fixes: [Fix]) -> Bool { fixes.all(fix => fix.outcome is :planned(_)) }
 
+// Whether a plan's cost is that of its runs.
+pub spec fn adds_up(fix: Fix) -> Bool {
+  :planned(plan) = fix.outcome else return true
+  plan.cost == plans.cost_of(plan.steps)
+}
+
+spec fn cost_of(fix: Fix) -> Int {
+  if fix.outcome is :planned(plan) { plan.cost } else { 0 }
+}
+
+spec fn wire_and_labor(bill: Bill) -> Int {
+  bill.purchases.sum(each => each.cost.value()) + bill.labor.value()
+}
+
 pub fn bill_for(fixes: [Fix]) -> Bill {
+  proved require every fix in fixes { adds_up(fix) }
+  claim result.total.value() == fixes.sum(fix => cost_of(fix))
+  claim result.total.value() == wire_and_labor(result)
+
   zero = big.Integer.from_int(0)
   var bill = Bill { purchases: [], labor: zero, total: zero }
-  for fix in fixes {
+  for at, fix in fixes {
+    invariant bill.total.value() == fixes[..at].sum(fix => cost_of(fix))
+    invariant bill.total.value() == wire_and_labor(bill)
+
     if fix.outcome is :planned(plan) { bill.add_plan(plan) }
   }
 
@@ -38,7 +61,12 @@ pub fn bill_for(fixes: [Fix]) -> Bill {
 }
 
 fn Bill.add_plan(edit self, plan: Plan) {
-  for step in plan.steps {
+  claim @total.value() == (old @total).value() + plan.cost
+  claim wire_and_labor(self) == wire_and_labor(old self) + plans.cost_of(plan.steps)
+
+  for at, step in plan.steps {
+    invariant wire_and_labor(self) == wire_and_labor(old self) + plans.cost_of(plan.steps[..at])
+
     pull = step.pull else continue
     add_wire(edit @purchases, pull, step.run.length)
     @labor = @labor.add(big.Integer.from_i128(pull.labor))
@@ -48,6 +76,9 @@ fn Bill.add_plan(edit self, plan: Plan) {
 }
 
 fn add_wire(edit purchases: List<Purchase>, pull: Pull, length: Length) {
+  claim purchases.sum(each => each.cost.value())
+    == (old purchases).sum(each => each.cost.value()) + pull.wire_cost
+
   cost = big.Integer.from_i128(pull.wire_cost)
   if purchases.find_where(each => each.wire == pull.wire) is some(at) {
     purchases[at].length = purchases[at].length.add_int(length.units)

@@ -8,7 +8,7 @@ pub type AllowedPercent = Percent where 0 < it <= 100, "must be above 0, and at 
 pub data Limit { voltage: NominalVoltage, percent: AllowedPercent }
 
 // Whether `count` is numerator / denominator, rounded up.
-spec fn is_rounded_up(count: Int, numerator: Int, denominator: Int) -> Bool {
+pub spec fn is_rounded_up(count: Int, numerator: Int, denominator: Int) -> Bool {
   (count - 1) * denominator < numerator <= count * denominator
 }
 
@@ -26,7 +26,7 @@ pub fn Limit.is_exceeded_by(self, drop: Drop) -> Bool {
 
 // Returns the greatest drop that doesn't exceed the limit.
 pub fn Limit.max_drop(self) -> i128 {
-  claim not exceeds(result, self) and exceeds(result + 1, self)
+  claim result >= 0 and not exceeds(result, self) and exceeds(result + 1, self)
 
   @hundredth_of_a_percent().mul_int(@percent.units).to_i128() else panic("it's below 10^31")
 }

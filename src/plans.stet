@@ -1,9 +1,12 @@
 // Works out which of a circuit's runs to pull again, and in what, to fix it for the least cost.
+part proofs/plans
+
+import ./checks
 import ./conductors { Conductor }
 import ./drops { Drop, Run }
 import ./limits { Limit }
 import ./search { Totals }
-import ./units { Cents, Labor, Length, Milliamps, Price }
+import ./units { Cents, Dollars, DollarsPerFoot, Feet, Labor, Length, Milliamps, Price }
 
 pub const max_runs = 40
 
@@ -18,14 +21,82 @@ pub data Plan { steps: List<Step>, cost: Cents, drop: Drop }
 pub type Outcome = planned(Plan) | too_many_runs | no_wire_is_enough
 
 pub fn Step.cost(self) -> Cents {
+  claim result == wire_cost_of(self) + labor_of(self)
+
   if @pull is some(pull) { pull.wire_cost + pull.labor } else { 0 }
 }
 
 fn Step.rewired(self) -> Run {
+  claim result == run_after(self)
+
   if @pull is some(pull) { Run { ..@run, conductor: pull.wire } } else { @run }
 }
 
+pub spec fn wire_cost_of(step: Step) -> Int {
+  if step.pull is some(pull) { pull.wire_cost } else { 0 }
+}
+
+pub spec fn labor_of(step: Step) -> Int {
+  if step.pull is some(pull) { pull.labor } else { 0 }
+}
+
+pub spec fn cost_of(steps: [Step]) -> Int { steps.sum(step => wire_cost_of(step) + labor_of(step)) }
+
+// The run as it would be emailed again.
+spec fn run_after(step: Step) -> Run {
+  pull = step.pull else return step.run
+  Run { length: step.run.length, conductor: pull.wire, load: step.run.load, name: step.run.name }
+}
+
+spec fn runs_after(steps: [Step]) -> [Run] { steps.map(step => run_after(step)) }
+
+spec fn is_step_for(step: Step, run: Run, known: [Conductor], labor: Labor) -> Bool {
+  pull = step.pull else return step.run == run
+  step.run == run and known.has(pull.wire) and is_pull_for(pull, run, labor)
+}
+
+// Whether the wire is thicker, priced and of the run's material, and the costs are right.
+spec fn is_pull_for(pull: Pull, run: Run, labor: Labor) -> Bool {
+  pull.wire.material == run.conductor.material
+    and conductors.is_thinner(run.conductor.gauge, pull.wire.gauge)
+    and pull.labor == labor.units
+    and pull.wire.price is some(price)
+    and limits.is_rounded_up(
+      pull.wire_cost,
+      run.length.units * price.units * Dollars(1).units,
+      Feet(1).units * DollarsPerFoot(1).units,
+    )
+}
+
+spec fn is_allowed(
+  steps: [Step],
+  runs: [Run],
+  known: [Conductor],
+  limit: Limit,
+  labor: Labor,
+) -> Bool {
+  steps.size == runs.size
+    and (every at, step in steps { is_step_for(step, runs[at], known, labor) })
+    and not checks.has_fault(runs_after(steps), limit)
+}
+
 pub fn plan(runs: [Run], known: [Conductor], limit: Limit, labor: Labor) -> Outcome {
+  claim (result is :too_many_runs) == (runs.size > 40)
+
+  // Once it's rewired, the circuit passes, and its cost and drop are the ones given.
+  claim if result is :planned(found) {
+    is_allowed(found.steps, runs, known, limit, labor)
+      and found.cost == cost_of(found.steps)
+      and found.drop.value() == drops.drop_after(runs_after(found.steps), runs.size)
+  }
+
+  // There's a plan if any is allowed, and none is cheaper.
+  claim every rival: List<Step> {
+    if runs.size <= 40 and is_allowed(rival, runs, known, limit, labor) {
+      result is :planned(found) and found.cost <= cost_of(rival)
+    }
+  }
+
   if runs.size > max_runs { return :too_many_runs }
 
   // A new wire changes no current, and the far end has the most drop. So only its drop is limited.
@@ -35,10 +106,20 @@ pub fn plan(runs: [Run], known: [Conductor], limit: Limit, labor: Labor) -> Outc
   })
 
   menus = choices.map(menu => menu.map(choice => choice.totals))
-  picks = search.cheapest(menus, limit.max_drop()) else return :no_wire_is_enough
+  max_drop = limit.max_drop()
+  prove are_menus_for(menus, choices, runs, known, limit, labor)
+  proof all_are_on_the_menus(menus, choices, runs, known, limit, labor, max_drop)
+
+  picks = search.cheapest(menus, max_drop) else return :no_wire_is_enough
   chosen = List.filled_by(runs.size, at => choices[at][picks[at]])
+  steps = chosen.map(choice => choice.step)
+  proof picks_add_up(picks, steps, menus, choices, runs, known, limit, labor, runs.size)
+  proof far_end_has_most(runs_after(steps), runs.size)
+  proof currents_stay(steps, runs)
+  proof totals_add_up(picks, menus, chosen)
+
   :planned(Plan {
-    steps: chosen.map(choice => choice.step),
+    steps,
     cost: chosen.sum(choice => choice.totals.cost),
     drop: Drop.from_i128(chosen.sum(choice => choice.totals.drop)),
   })
@@ -54,15 +135,39 @@ fn choices_for(
   limit: Limit,
   labor: Labor,
 ) -> List<Choice> {
+  claim are_choices_for(result, run, current, known, limit, labor)
+
+  steps_for(run, known, labor).filter_map(step => choice_for(step, current, limit))
+}
+
+fn steps_for(run: Run, known: [Conductor], labor: Labor) -> List<Step> {
+  claim every step in result { is_step_for(step, run, known, labor) }
+  claim every step: Step {
+    if is_step_for(step, run, known, labor) { result.has(step) }
+  }
+
+  wires = known.sorted_by(wire => wire.gauge.rank())
   var steps: List<Step> = [Step { run, pull: none }]
-  for wire in known.sorted_by(wire => wire.gauge.rank()) {
+  for at, wire in wires {
+    invariant every step in steps { is_step_for(step, run, known, labor) }
+    invariant steps.has(Step { run, pull: none })
+    invariant every pull: Pull {
+      if wires[..at].has(pull.wire) and is_pull_for(pull, run, labor) {
+        steps.has(Step { run, pull })
+      }
+    }
+
     if pull_for(run, wire, labor) is some(pull) { steps.push(Step { run, pull }) }
   }
 
-  steps.filter_map(step => choice_for(step, current, limit))
+  steps
 }
 
 fn pull_for(run: Run, wire: Conductor, labor: Labor) -> Pull? {
+  claim every pull: Pull {
+    (result == pull) == (pull.wire == wire and is_pull_for(pull, run, labor))
+  }
+
   if wire.material != run.conductor.material { return none }
   if wire.gauge.rank() <= run.conductor.gauge.rank() { return none }
   Pull { wire, wire_cost: wire_cost(run.length, try wire.price), labor: labor.units }
@@ -75,6 +180,9 @@ fn wire_cost(length: Length, price: Price) -> Cents {
 
 // Returns none if the run would be undersized, or over the limit by itself.
 fn choice_for(step: Step, current: Milliamps, limit: Limit) -> Choice? {
+  claim (result is not none) == may_do(step, current, limit)
+  claim if result is some(choice) { choice.step == step and has_totals(choice, current) }
+
   run = step.rewired()
   own_drop = run.own_drop(current)
   if not run.conductor.carries(current) or limit.is_exceeded_by(own_drop) { return none }

@@ -32,6 +32,8 @@ pub fn write(review: Review, mail: [Email], limit: Limit) -> Text {
 }
 
 pub fn add_plans(edit out: Text, fixes: [Fix], limit: Limit) {
+  proved require every fix in fixes { estimates.adds_up(fix) }
+
   add_list(edit out, "Plans", fixes.flat_map(fix => plan_lines(fix, limit)))
   add_list(edit out, "Cost of the plans", cost_lines(fixes))
 }
@@ -165,6 +167,8 @@ fn pull_lines(plan: Plan) -> List<Text> {
 }
 
 fn cost_lines(fixes: [Fix]) -> List<Text> {
+  proved require every fix in fixes { estimates.adds_up(fix) }
+
   bill = estimates.bill_for(fixes)
   mark = if estimates.is_complete(fixes) { "" } else { " (incomplete)" }
   var lines = bill.purchases.map(each => {

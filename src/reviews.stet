@@ -3,7 +3,6 @@ import unicode
 import ./checks { Check }
 import ./conductors { Conductor }
 import ./details { CircuitKey, CircuitName }
-import ./drops { Run }
 import ./emails { Email }
 import ./fates { Entry, Fate }
 import ./limits { Limit }
@@ -49,7 +48,7 @@ pub fn review(mail: [Email], known: [Conductor], limit: Limit) -> Review {
   claim result.needs_attention() == any at, email in mail {
     match email.reading {
       :unreadable(_, _, _) => true
-      :readable(_, circuit) => result.fates[at] is :used and has_fault(circuit.runs, limit)
+      :readable(_, circuit) => result.fates[at] is :used and checks.has_fault(circuit.runs, limit)
     }
   }
 
@@ -129,12 +128,6 @@ spec fn may_correct(email: Email, name: CircuitName, sent: Moment) -> Bool {
 
 spec fn includes(names: [CircuitName], key: CircuitKey) -> Bool {
   any name in names { name.key() == key }
-}
-
-spec fn has_fault(runs: [Run], limit: Limit) -> Bool {
-  any at, run in runs {
-    checks.is_over_at(runs, at, limit) or drops.current_in(runs, at) > run.conductor.ampacity.units
-  }
 }
 
 pub fn Review.circuits_to_fix(self) -> List<Checked> {
