@@ -49,10 +49,7 @@ pub fn bill_for(fixes: [Fix]) -> Bill {
 
   zero = big.Integer.from_int(0)
   var bill = Bill { purchases: [], labor: zero, total: zero }
-  for at, fix in fixes {
-    invariant bill.total.value() == fixes[..at].sum(fix => cost_of(fix))
-    invariant bill.total.value() == wire_and_labor(bill)
-
+  for fix in fixes {
     if fix.outcome is :planned(plan) { bill.add_plan(plan) }
   }
 

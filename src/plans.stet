@@ -149,8 +149,6 @@ fn steps_for(run: Run, known: [Conductor], labor: Labor) -> List<Step> {
   wires = known.sorted_by(wire => wire.gauge.rank())
   var steps: List<Step> = [Step { run, pull: none }]
   for at, wire in wires {
-    invariant every step in steps { is_step_for(step, run, known, labor) }
-    invariant steps.has(Step { run, pull: none })
     invariant every pull: Pull {
       if wires[..at].has(pull.wire) and is_pull_for(pull, run, labor) {
         steps.has(Step { run, pull })

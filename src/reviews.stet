@@ -62,6 +62,7 @@ pub fn review(mail: [Email], known: [Conductor], limit: Limit) -> Review {
         and decided[checked.email] is :used
         and mail[checked.email].reading is :readable(_, circuit)
         and checked.name == circuit.name
+        and checked.check.has_fault() == checks.has_fault(circuit.runs, limit)
     }
 
     invariant every checked in circuits { is_marked_rightly(checked, mail) }

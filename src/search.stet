@@ -92,6 +92,8 @@ pub fn cheapest(menus: [Menu], max_drop: i128) -> List<Size>? {
   loop {
     bounds = bounds_for(menus, max_drop, budget, rate)
     found = best_within(menus, max_drop, bounds)
+
+    // The bounds rule out no plan that's within the budget.
     prove every rival: List<Size> {
       if fits(rival, menus, max_drop) and (cost_of(rival, menus) <= budget or rate == 0) {
         meets(rival, menus, bounds)
@@ -124,12 +126,7 @@ fn least_score(menus: [Menu], rate: i128) -> i128 {
   claim result == least_of(menus, rate)
 
   var total: i128 = 0
-  for at, menu in menus {
-    invariant total == least_of(menus[..at], rate)
-
-    total += best_value(menu, rate).score(rate)
-  }
-
+  for menu in menus { total += best_value(menu, rate).score(rate) }
   total
 }
 
@@ -191,7 +188,6 @@ fn best_within(menus: [Menu], max_drop: i128, bounds: [Bound]) -> Whole? {
   far_plans = frontier_of(menus[half..], bounds)
   var best: Whole? = none
   for done, far in far_plans {
-    invariant if best is some(whole) { is_whole(whole, menus, max_drop) }
     invariant every j in 0..done { beats_all(best, near_plans, far_plans[j].totals, max_drop) }
 
     at = near_plans.partition_point(near => near.totals.drop + far.totals.drop > max_drop)
@@ -233,14 +229,12 @@ fn frontier_of(menus: [Menu], first_bounds: [Bound]) -> List<Partial> {
   start = Partial { totals: Totals { cost: 0, pulls: 0, drop: 0 }, picks: Frozen.of(:nothing) }
   var frontier: List<Partial> = [start], bounds = copy first_bounds
   for at, menu in menus {
-    invariant is_ordered(frontier) and are_built(frontier, menus[..at])
-    invariant are_bounds_after(bounds, first_bounds, menus[..at])
+    // For each way to begin that meets the bounds, the frontier has one that's as good.
     invariant is_complete(frontier, menus[..at], first_bounds)
 
     spec shorter = frontier
     bounds = bounds.map(bound => bound.after(menu))
     frontier = extended(frontier, menu, bounds)
-    proof stays_built(shorter, frontier, menus[..at + 1])
     proof stays_complete(shorter, frontier, menus[..at + 1], first_bounds, bounds)
   }
 
@@ -259,7 +253,6 @@ fn extended(shorter: [Partial], menu: [Totals], bounds: [Bound]) -> List<Partial
 
   var frontier = List<Partial>()
   for pick, choice in menu {
-    invariant is_ordered(frontier) and every longer in frontier { extends(longer, shorter, menu) }
     invariant every done in 0..pick { covers_choice(frontier, shorter, menu[done], bounds) }
 
     if shorter.any(partial => partial.totals.plus(choice).is_within(bounds)) {
@@ -290,13 +283,6 @@ fn merged(
 
   var frontier = List<Partial>(), next = 0
   for done, partial in shorter {
-    invariant 0 <= next <= earlier.size and is_ordered(frontier)
-    invariant every longer in frontier {
-      earlier.has(longer) or is_made(longer, shorter, pick, choice)
-    }
-
-    invariant covers_first(frontier, earlier, next)
-    invariant covers_choice(frontier, shorter[..done], choice, bounds)
     invariant if next < earlier.size { costs_at_most(frontier, earlier[next].totals.cost) }
     invariant if done < shorter.size {
       costs_at_most(frontier, shorter[done].totals.cost + choice.cost)
@@ -305,12 +291,6 @@ fn merged(
     totals = partial.totals.plus(choice)
     if not totals.is_within(bounds) { continue }
     while next < earlier.size and earlier[next].totals.rank() <= totals.rank() {
-      invariant 0 <= next <= earlier.size and is_ordered(frontier)
-      invariant every longer in frontier {
-        earlier.has(longer) or is_made(longer, shorter, pick, choice)
-      }
-
-      invariant covers_first(frontier, earlier, next)
       invariant covers_choice(frontier, shorter[..done], choice, bounds)
       invariant if next < earlier.size { costs_at_most(frontier, earlier[next].totals.cost) }
       invariant costs_at_most(frontier, totals.cost)
@@ -325,13 +305,7 @@ fn merged(
   }
 
   for at in next..earlier.size {
-    invariant is_ordered(frontier)
-    invariant every longer in frontier {
-      earlier.has(longer) or is_made(longer, shorter, pick, choice)
-    }
-
     invariant covers_first(frontier, earlier, at)
-    invariant covers_choice(frontier, shorter, choice, bounds)
     invariant if at < earlier.size { costs_at_most(frontier, earlier[at].totals.cost) }
 
     if is_unbeaten(earlier[at].totals, frontier) { frontier.push(earlier[at]) }

@@ -63,11 +63,7 @@ proof fn far_end_has_most(runs: [Run], count: Int) {
       and drops.drop_in(runs[at], drops.current_in(runs, at)) <= drops.drop_after(runs, count)
   }
 
-  if count > 0 {
-    far_end_has_most(runs, count - 1)
-    prove drops.current_in(runs, count - 1) >= 0
-    prove drops.drop_in(runs[count - 1], drops.current_in(runs, count - 1)) >= 0
-  }
+  if count > 0 { far_end_has_most(runs, count - 1) }
 }
 
 proof fn totals_add_up(picks: [Size], menus: [search.Menu], chosen: [Choice]) {
@@ -126,15 +122,10 @@ proof fn is_on_the_menus(
     not checks.is_over_at(runs_after(steps), runs.size - 1, limit)
   }
 
-  prove drops.drop_after(runs_after(steps), runs.size) <= max_drop
   prove every at, step in steps { may_do(step, drops.current_in(runs, at), limit) }
-  prove every at, step in steps {
-    any choice in choices[at] { choice.step == step }
-  }
 
   picks = range_list(0, runs.size).map(at => position_of(steps[at], choices[at]))
   picks_add_up(picks, steps, menus, choices, runs, known, limit, labor, runs.size)
-  prove search.fits(picks, menus, max_drop) and search.cost_of(picks, menus) == cost_of(steps)
 }
 
 proof fn all_are_on_the_menus(

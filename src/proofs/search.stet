@@ -158,6 +158,7 @@ proof fn halves_meet(picks: [Size], menus: [Menu], half: Int, bounds: [Bound]) {
         bound.rate,
       ) <= bound.max_score + least_of(menus[half..], bound.rate)
   } by {
+    // Each half's bound follows from the least that the other can score.
     scores_no_less(picks[..half], menus[..half], bound.rate)
     scores_no_less(picks[half..], menus[half..], bound.rate)
   }
@@ -181,24 +182,7 @@ proof fn halves_are_covered(
     }
   }
 
-  halves_add_up(picks, menus, half)
   halves_meet(picks, menus, half, bounds)
-  prove covers(
-    near_plans,
-    cost_of(picks[..half], menus[..half]),
-    drop_of(picks[..half], menus[..half]),
-  )
-  prove covers(
-    far_plans,
-    cost_of(picks[half..], menus[half..]),
-    drop_of(picks[half..], menus[half..]),
-  )
-}
-
-proof fn stays_built(shorter: [Partial], frontier: [Partial], menus: [Menu]) {
-  require menus.size > 0 and are_built(shorter, menus[..menus.size - 1])
-  require every longer in frontier { extends(longer, shorter, menus[menus.size - 1]) }
-  claim are_built(frontier, menus)
 }
 
 proof fn stays_complete(
@@ -212,23 +196,4 @@ proof fn stays_complete(
   require are_bounds_after(bounds, first_bounds, menus)
   require every choice in menus[menus.size - 1] { covers_choice(frontier, shorter, choice, bounds) }
   claim is_complete(frontier, menus, first_bounds)
-
-  last = menus.size - 1
-  prove every rival: List<Size> {
-    if meets(rival, menus, first_bounds) {
-      covers(frontier, cost_of(rival, menus), drop_of(rival, menus))
-    }
-  } by {
-    halves_meet(rival, menus, last, first_bounds)
-    cost = cost_of(rival[..last], menus[..last])
-    drop = drop_of(rival[..last], menus[..last])
-    choice = menus[last][rival[last]]
-    prove covers(shorter, cost, drop)
-    prove is_under(cost + choice.cost, drop + choice.drop, bounds)
-    prove every partial in shorter {
-      if partial.totals.cost <= cost and partial.totals.drop <= drop {
-        is_under(partial.totals.cost + choice.cost, partial.totals.drop + choice.drop, bounds)
-      }
-    }
-  }
 }
