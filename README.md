@@ -13,6 +13,41 @@ the undersized runs, and the emails that were superseded or couldn't be read.
 It exits with 0 if all is well, with 1 if there's a circuit to fix, an undersized run or an
 unreadable email, with 2 if an option or a file can't be used, and with 3 if output was lost.
 
+## Planning the fixes
+Add `--plan` to get the cheapest fix for each circuit that's over the limit or has an undersized
+run. `--labor` is the cost in dollars of pulling one run again, and is 0 if it's left out. The table
+then needs prices, as the example's has:
+
+    size,material,ohms_per_kft,ampacity,price_per_ft
+    14,copper,3.07,15,0.42
+    12,copper,1.93,20,0.61
+    10,copper,1.21,30,0.98
+    8,copper,0.778,50,1.75
+
+With `--plan --labor 45` added to the command above, the report and the exit code are the same, and
+this follows:
+
+    Plans
+      Panel LP-1, circuit 12: $296.00, leaving 3.50 V (2.92%)
+        run 1: 50 ft, 12 AWG to 8 AWG copper, $132.50
+        run 2: 30 ft, 14 AWG to 10 AWG copper, $74.40
+        run 3: 45 ft, 14 AWG to 10 AWG copper, $89.10
+
+    Cost of the plans
+      10 AWG copper: 75 ft, $73.50
+      8 AWG copper: 50 ft, $87.50
+      Labor: $135.00
+      Total: $296.00
+
+Each run keeps its wire, for nothing, or is pulled again in a thicker, priced conductor of the same
+material. That costs its length times the price, rounded up to a cent, plus the labor. Afterwards no
+point is over the limit and no run is undersized. **A plan doesn't check conduit fill, terminals or
+ground wire size.**
+
+A circuit gets no plan if no priced wire is enough, or if it has over 40 runs, and the total is then
+marked `(incomplete)`. An unreadable email doesn't mark the total, so look at that list too, and at
+any plan that `may be out of date`.
+
 ## What foremen write
 One circuit to an email, with its runs in order from the panel:
 
@@ -53,6 +88,10 @@ A CSV file with the columns `size`, `material`, `ohms_per_kft` (for 1,000 feet o
 and `ampacity` (in amps). [The example's](example/conductors.csv) figures are only a sample, so
 use those from your own code book. A run's drop is 2 × length × resistance × current.
 
+`--plan` also needs the column `price_per_ft`, which is otherwise ignored. It's the dollars for one
+foot of run, with all its wires, above 0 and with up to 3 decimals. Leave it blank for a conductor
+that you can't buy. A run that already has that conductor may keep it.
+
 ## What's proved
 For every circuit that's checked, given the emails and the table as they were read:
 - A run's current is the sum of the loads at and beyond it. The drop at a point is the sum of the
@@ -70,6 +109,14 @@ For every circuit that's checked, given the emails and the table as they were re
   that isn't known to be older than the one in use. Finding the names is only tested.
 - The result needs attention exactly when an email is unreadable, or one that's used has a point
   over the limit or an undersized run.
+
+About a plan, given the circuit's runs, the table, the limit and the labor:
+- Each run keeps its wire or gets a thicker, priced one of the same material from the table, and the
+  circuit then has no point over the limit and no undersized run.
+- Each run's cost is as given above, the plan's is their sum, and the drop left is the far end's.
+- No such plan is cheaper, and the answer is "no priced wire is enough" only if there's none. A
+  circuit is refused for its length exactly when it has over 40 runs.
+- The total is the sum of the plans, and also of the wire and the labor, to the cent.
 
 And about reading:
 - Each message that the mailbox reader gives becomes one email, in order, to the end of the file.
@@ -94,8 +141,14 @@ And about reading:
   accepted.
 - Whether a name or an unlabeled line looks like a run. That's a guess, whose rules are in
   [NOTES.md](NOTES.md), so a run that's written loosely enough there can still be missed.
+- Which circuits are planned, which of several equally cheap plans is shown, how the wire is split
+  among the conductors, reading prices, and the marks `(incomplete)` and `may be out of date`.
+- That the search for a plan ends, and how soon. 500 circuits take under a second, and so do most
+  circuits of 40 runs, though one with its whole load at the far end can take a few seconds. With
+  made-up prices that rise evenly as resistance falls, such a circuit has taken 20 seconds.
 - Passing the options in, laying the figures and the lists out in the report, writing lengths and
   amps, the circuits' order, and turning the result into an exit code.
 
 The whole report and the exit code are compared with a separate model, on generated mailboxes with
 several panels and senders, fractional lengths and loads, voltages up to 600 and any limit.
+So are the plans, for circuits of up to five runs, against a model that tries every rewiring.

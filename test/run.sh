@@ -24,6 +24,9 @@ set -- --table "$example/conductors.csv" --volts 120 --max-drop 3
 expect_exit 1 "$PROGRAM" "$example/foremen.mbox" "$@"
 diff "$example/report.txt" out
 
+expect_exit 1 "$PROGRAM" "$example/foremen.mbox" "$@" --plan --labor 45
+{ cat "$example/report.txt"; echo; cat "$example/plans.txt"; } | diff - out
+
 expect_exit 2 "$PROGRAM" missing "$@"
 expect_text err 'no such file or folder'
 
