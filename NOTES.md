@@ -86,7 +86,7 @@ None.
   UTF-8 or has two columns of the same name. Other columns are ignored.
 - With `--plan`, a table is also refused if it has no `price_per_ft` column, or a price that's
   neither blank nor a number above 0 with up to 3 decimals, even for a conductor that no plan needs.
-  A price has no $ sign. `--labor` is 0 or more, and is a bad option without `--plan`, even if it's 0.
+  A price has no $ sign. `--labor` is 0 or more, and is a bad option without `--plan`, even as 0.
 - Among the cheapest plans, the one shown pulls the fewest runs, then leaves the least exact drop at
   the far end, then has the thinner wire in the last run where they differ.
 - "Thicker" goes by size alone, whatever resistance, ampacity or price the table gives.

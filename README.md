@@ -143,9 +143,9 @@ And about reading:
   [NOTES.md](NOTES.md), so a run that's written loosely enough there can still be missed.
 - Which circuits are planned, which of several equally cheap plans is shown, how the wire is split
   among the conductors, reading prices, and the marks `(incomplete)` and `may be out of date`.
-- That the search for a plan ends, and how soon. 500 circuits take under a second, and so do most
-  circuits of 40 runs, though one with its whole load at the far end can take a few seconds. With
-  made-up prices that rise evenly as resistance falls, such a circuit has taken 20 seconds.
+- That the search for a plan ends, and how soon. 500 ordinary circuits take under a second, and so
+  do most circuits of 40 runs, though one with its whole load at the far end can take a few seconds.
+  It can take 20 or more with made-up prices, such as ones that rise evenly as resistance falls.
 - Passing the options in, laying the figures and the lists out in the report, writing lengths and
   amps, the circuits' order, and turning the result into an exit code.
 
