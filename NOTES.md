@@ -1,7 +1,9 @@
 # Notes
 
 ## Open questions
-None.
+- Should `(closed)` on a line below the last run make the email unreadable? A mail program that
+  wraps that run's line can put it there. Emails are read as before, so the mark is lost with no
+  warning, and a plan may pull that run.
 
 ## Rules that must always hold
 1. A run's current is the sum of the loads at and beyond it.
@@ -19,10 +21,14 @@ None.
    with no line that begins with > from there to the details.
 9. A circuit that's rewired as its plan says, and emailed again, is within the limit and has no
    undersized run.
-10. No allowed plan is cheaper than the one shown, and "no priced wire is enough" appears only if
-    there's none. In an allowed plan, each run keeps its wire or is pulled again in a thicker,
-    priced conductor of the same material, and rule 9 holds.
+10. No allowed plan is cheaper than the one shown. In an allowed plan, each run keeps its wire or is
+    pulled again in a thicker, priced conductor of the same material, and rules 9 and 12 hold.
 11. The total is the sum of the plans, and also of the wire and the labor, to the cent.
+12. No plan pulls a closed run, which is one with `(closed)` in its name, in any case, in the email
+    that's in use.
+13. "A closed run would have to be pulled" appears only if no plan is allowed, but one would be
+    without the marks. "No priced wire is enough" appears only if none would be even then.
+14. A circuit with no closed run is planned as if there were no such thing as a mark.
 
 ## Other rules
 - An undersized run is listed under a heading of its own, and doesn't put its circuit on the list to
@@ -91,6 +97,11 @@ None.
   the far end, then has the thinner wire in the last run where they differ.
 - "Thicker" goes by size alone, whatever resistance, ampacity or price the table gives.
 - A circuit that needs a plan and has over 40 runs says so, whether or not any wire would be enough.
+  Closed runs count toward the 40.
+- Invisible characters inside `(closed)` don't count, but spaces do, so `( closed )` is no mark. Nor
+  is `(closed)` in a panel's or a circuit's name, or anywhere else outside a run's name.
+- The mark is read as part of the name. So a name like `2AL1 (closed)` is no longer just a tag, and
+  makes the email unreadable.
 - Plans are in the report's order. The first line for a circuit that may be out of date says so,
   even if it has no plan, and its plan counts in the total.
 - Wire is listed copper first, thinnest first, and its dollars are the sums of the runs' rounded
