@@ -212,6 +212,79 @@ test "40 runs are planned, even if they may be out of date, and 41 aren't" with 
   expect_plans(copper_rows, mailbox, "--plan --labor 20", 1, sections)
 }
 
+fn office(circuit: Int, home_run: Str, day: Int = 14) -> Text {
+  first = "60 ft, 12 AWG, copper, 0 A, {home_run}"
+  email(circuit, [first, "40 ft, 12, cu, 4 A, desks", "30 ft, 12, cu, 6 A, copier"], day)
+}
+
+test "a closed run keeps its wire, and the others make up for it" with scenarios {
+  mailbox = office(1, each("home run", "closed office", "enclosed porch")) + office(
+    2,
+    each(
+      "home run (closed)",
+      "(closed)",
+      "(CLOSED) slab",
+      "home run under the slab to the east wing (Closed)",
+    ),
+  )
+  sections = """
+    Plans
+      Panel LP-1, circuit 1: $150.00, leaving 3.18 V (2.65%)
+        run 1: 60 ft, 12 AWG to 8 AWG copper, $150.00
+      Panel LP-1, circuit 2: $153.00, leaving 3.41 V (2.84%)
+        run 2: 40 ft, 12 AWG to 6 AWG copper, $153.00
+
+    Cost of the plans
+      8 AWG copper: 60 ft, $105.00
+      6 AWG copper: 40 ft, $108.00
+      Labor: $90.00
+      Total: $303.00
+    """
+  expect_plans(copper_rows, mailbox, "--plan --labor 45", 1, sections)
+}
+
+test "the report shows a mark as part of the run's name" with scenarios {
+  with_job(copper_rows, office(2, "home run (closed)"), () => {
+    expect run_command(usual).stdout.contains(
+      "\n    1  home run (closed)   60 ft   0 A     10 A  12 AWG copper  14 AWG    2.32 V    1.93%\n"
+    )
+  })
+}
+
+test "a closed run may lose its place in a tie, and needs no plan if it's sound" with scenarios {
+  rows = "14,copper,3,15,0.5\n12,copper,2,20,1\n10,copper,1,30,2\n8,copper,0.5,50,4\n"
+  mailbox = email(1, ["30 ft, 12, cu, 0 A", "30 ft, 12, cu, 0 A", "60 ft, 12, cu, 10 A, (closed)"])
+    + email(2, ["40 ft, 12, cu, 8 A, (closed)"])
+  sections = """
+    Plans
+      Panel LP-1, circuit 1: $120.00, leaving 3.60 V (3.00%)
+        run 1: 30 ft, 12 AWG to 10 AWG copper, $60.00
+        run 2: 30 ft, 12 AWG to 10 AWG copper, $60.00
+
+    Cost of the plans
+      10 AWG copper: 60 ft, $120.00
+      Labor: $0.00
+      Total: $120.00
+    """
+  expect_plans(rows, mailbox, "--plan", 1, sections)
+}
+
+test "closed runs count toward the 40" with scenarios {
+  runs = List.filled_by(41, at => {
+    if at == 0 { "110 ft, 12, cu, 0.3 A, (closed)" } else { "10 ft, 12, cu, 0.3 A" }
+  })
+
+  sections = """
+    Plans
+      Panel LP-1, circuit 9: no plan, since it has over 40 runs
+
+    Cost of the plans
+      Labor: $0.00
+      Total: $0.00 (incomplete)
+    """
+  expect_plans(copper_rows, email(9, runs), "--plan --labor 20", 1, sections)
+}
+
 test "a job's total doesn't overflow" with scenarios {
   rows = "14,cu,3,15,\n12,cu,0.000001,20,9223372036854775.807\n"
   runs = List.filled(40, "90000000000000000 ft, 14, cu, 0 A")

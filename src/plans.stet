@@ -1,6 +1,7 @@
 // Works out which of a circuit's runs to pull again, and in what, to fix it for the least cost.
 part proofs/plans
 
+import unicode
 import ./checks
 import ./conductors { Conductor }
 import ./drops { Drop, Run }
@@ -19,6 +20,18 @@ pub data Step { run: Run, pull: Pull? }
 pub data Plan { steps: List<Step>, cost: Cents, drop: Drop }
 
 pub type Outcome = planned(Plan) | too_many_runs | no_wire_is_enough
+
+// Whether the foreman marked the run as closed in, so that it can't be pulled again.
+fn is_closed(run: Run) -> Bool {
+  claim if run.name.is_ascii() { result == run.name.lower_ascii().contains("(closed)") }
+
+  if run.name.is_ascii() { return has_mark(run.name) }
+
+  // A mark that's pasted can bring characters that nobody sees.
+  has_mark(unicode.split_where(run.name, unicode.is_default_ignorable).join(""))
+}
+
+fn has_mark(name: Str) -> Bool { name.lower_ascii().contains("(closed)") }
 
 pub fn Step.cost(self) -> Cents {
   claim result == wire_cost_of(self) + labor_of(self)
@@ -52,7 +65,7 @@ spec fn runs_after(steps: [Step]) -> [Run] { steps.map(step => run_after(step)) 
 
 spec fn is_step_for(step: Step, run: Run, known: [Conductor], labor: Labor) -> Bool {
   pull = step.pull else return step.run == run
-  step.run == run and known.has(pull.wire) and is_pull_for(pull, run, labor)
+  step.run == run and not is_closed(run) and known.has(pull.wire) and is_pull_for(pull, run, labor)
 }
 
 // Whether the wire is thicker, priced and of the run's material, and the costs are right.
@@ -146,8 +159,10 @@ fn steps_for(run: Run, known: [Conductor], labor: Labor) -> List<Step> {
     if is_step_for(step, run, known, labor) { result.has(step) }
   }
 
-  wires = known.sorted_by(wire => wire.gauge.rank())
   var steps: List<Step> = [Step { run, pull: none }]
+  if is_closed(run) { return steps }
+
+  wires = known.sorted_by(wire => wire.gauge.rank())
   for at, wire in wires {
     invariant every pull: Pull {
       if wires[..at].has(pull.wire) and is_pull_for(pull, run, labor) {

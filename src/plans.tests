@@ -60,6 +60,22 @@ test "a circuit can have 40 runs, but no more" {
   expect plan_for(usual_rows, List.filled(41, (Length(1), Load(each(0.5, 99))))) is :too_many_runs
 }
 
+fn run_named(name: Str) -> Run {
+  Run { length: 1, conductor: table_of(usual_rows)[0], load: 1, name }
+}
+
+test "the mark may be anywhere in a name, in any case" {
+  name =
+    each("(closed)", "slab(cLoSeD)east", "((closed))", "café (CLOSED)", "(clo\u{ad}sed\u{200b})")
+  expect is_closed(run_named(name))
+}
+
+test "the mark needs its parentheses, with nothing else in them" {
+  name =
+    each("", "closed", "(closed", "closed)", "( closed )", "(not closed)", "[closed]", "(clösed)")
+  expect not is_closed(run_named(name))
+}
+
 test "the largest lengths, loads and prices don't overflow" {
   longest: Length = 92_233_720_368_547_758.07
   rows = "14,cu,3,15,\n12,cu,0.000001,9223372036854775.807,9223372036854775.807\n"
