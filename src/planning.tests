@@ -269,6 +269,50 @@ test "a closed run may lose its place in a tie, and needs no plan if it's sound"
   expect_plans(rows, mailbox, "--plan", 1, sections)
 }
 
+test "a closed run is blamed only if there would be a plan without the marks" with scenarios {
+  mailbox = email(12, [
+    "50 ft, 12 AWG, copper, 0 A, junction box (closed)",
+    "30 ft, 14 AWG, copper, 6 A, bench",
+    "45 ft, 14 AWG, copper, 10 A, saw",
+  ])
+    + email(14, ["900 ft, 10 AWG, copper, 24 A, gate heater (closed)"])
+    + email(16, ["20 ft, 10, cu, 0 A, slab (closed)", "10 ft, 14, cu, 18 A, kiln"])
+  sections = """
+    Plans
+      Panel LP-1, circuit 12: no plan, since a closed run would have to be pulled
+      Panel LP-1, circuit 14: no plan, since no priced wire is enough
+      Panel LP-1, circuit 16: $51.10, leaving 1.57 V (1.31%)
+        run 2: 10 ft, 14 AWG to 12 AWG copper, $51.10
+
+    Cost of the plans
+      12 AWG copper: 10 ft, $6.10
+      Labor: $45.00
+      Total: $51.10 (incomplete)
+    """
+  expect_plans(copper_rows, mailbox, "--plan --labor 45", 1, sections)
+}
+
+test "only the email that's in use says which runs are closed" with scenarios {
+  mailbox = office(1, "home run (closed)")
+    + office(1, "home run", day: 15)
+    + email(3, ["140 ft, 14 AWG, copper, 8 A, hall"])
+    + email(3, ["140 ft, 14 AWG, copper, 8 A, hall (closed)"], day: 15)
+    + email(3, ["about 60 ft, 12 AWG, copper, 8 A"], day: 16)
+  sections = """
+    Plans
+      Panel LP-1, circuit 1: $88.20, leaving 3.44 V (2.86%)
+        run 1: 60 ft, 12 AWG to 10 AWG copper, $58.80
+        run 3: 30 ft, 12 AWG to 10 AWG copper, $29.40
+      Panel LP-1, circuit 3: no plan, since a closed run would have to be pulled, may be out of date
+
+    Cost of the plans
+      10 AWG copper: 90 ft, $88.20
+      Labor: $0.00
+      Total: $88.20 (incomplete)
+    """
+  expect_plans(copper_rows, mailbox, "--plan", 1, sections)
+}
+
 test "closed runs count toward the 40" with scenarios {
   runs = List.filled_by(41, at => {
     if at == 0 { "110 ft, 12, cu, 0.3 A, (closed)" } else { "10 ft, 12, cu, 0.3 A" }

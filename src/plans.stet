@@ -19,7 +19,7 @@ pub data Step { run: Run, pull: Pull? }
 // There's a step for each run. `drop` is what's left at the far end.
 pub data Plan { steps: List<Step>, cost: Cents, drop: Drop }
 
-pub type Outcome = planned(Plan) | too_many_runs | no_wire_is_enough
+pub type Outcome = planned(Plan) | too_many_runs | no_wire_is_enough | needs_closed_run
 
 // Whether the foreman marked the run as closed in, so that it can't be pulled again.
 fn is_closed(run: Run) -> Bool {
@@ -113,17 +113,15 @@ pub fn plan(runs: [Run], known: [Conductor], limit: Limit, labor: Labor) -> Outc
   if runs.size > max_runs { return :too_many_runs }
 
   // A new wire changes no current, and the far end has the most drop. So only its drop is limited.
-  points = drops.points_along(runs)
-  choices = List.filled_by(runs.size, at => {
-    choices_for(runs[at], points[at].current, known, limit, labor)
-  })
-
-  menus = choices.map(menu => menu.map(choice => choice.totals))
+  (menus, choices) = menus_for(runs, known, limit, labor)
   max_drop = limit.max_drop()
-  prove are_menus_for(menus, choices, runs, known, limit, labor)
   proof all_are_on_the_menus(menus, choices, runs, known, limit, labor, max_drop)
 
-  picks = search.cheapest(menus, max_drop) else return :no_wire_is_enough
+  picks = search.cheapest(menus, max_drop) else {
+    is_blocked = runs.any(is_closed) and has_plan(without_marks(runs), known, limit, labor)
+    return if is_blocked { :needs_closed_run } else { :no_wire_is_enough }
+  }
+
   chosen = List.filled_by(runs.size, at => choices[at][picks[at]])
   steps = chosen.map(choice => choice.step)
   proof picks_add_up(picks, steps, menus, choices, runs, known, limit, labor, runs.size)
@@ -138,7 +136,34 @@ pub fn plan(runs: [Run], known: [Conductor], limit: Limit, labor: Labor) -> Outc
   })
 }
 
+fn without_marks(runs: [Run]) -> List<Run> {
+  runs.map(run => if is_closed(run) { Run { ..run, name: "" } } else { run })
+}
+
+// This skips the search for the cheapest plan, which can be slow.
+fn has_plan(runs: [Run], known: [Conductor], limit: Limit, labor: Labor) -> Bool {
+  (menus, _) = menus_for(runs, known, limit, labor)
+  search.can_fit(menus, limit.max_drop())
+}
+
 data Choice { step: Step, totals: Totals }
+
+// Returns each run's menu for the search, and the choices that those stand for.
+fn menus_for(
+  runs: [Run],
+  known: [Conductor],
+  limit: Limit,
+  labor: Labor,
+) -> (List<search.Menu>, List<List<Choice>>) {
+  claim are_menus_for(result.0, result.1, runs, known, limit, labor)
+
+  points = drops.points_along(runs)
+  choices = List.filled_by(runs.size, at => {
+    choices_for(runs[at], points[at].current, known, limit, labor)
+  })
+
+  (choices.map(menu => menu.map(choice => choice.totals)), choices)
+}
 
 // Returns what could be done with a run, thinnest wire first.
 fn choices_for(

@@ -76,6 +76,25 @@ test "the mark needs its parentheses, with nothing else in them" {
   expect not is_closed(run_named(name))
 }
 
+fn plan_with_first_closed(legs: [(Length, Load)]) -> Outcome {
+  known = table_of(usual_rows)
+  var runs = legs.map(((length, load)) => Run { length, conductor: known[0], load })
+  runs[0].name = "(closed)"
+  plan(runs, known, usual_limit, 0)
+}
+
+test "the other runs make up for a closed one as far as the limit, but no further" {
+  expect summary(plan_with_first_closed([(50, 0), (60, 10)])) == "14 AWG, 8 AWG: 24000"
+  expect plan_with_first_closed([(50, 0), (60.01, 10)]) is :needs_closed_run
+  expect plan_with_first_closed([(50, 0), (310, 10)]) is :needs_closed_run
+  expect plan_with_first_closed([(50, 0), (310.01, 10)]) is :no_wire_is_enough
+}
+
+test "a closed run that's undersized leaves no plan, even if it has no length" {
+  expect plan_with_first_closed([(each(0, 1), 15.001)]) is :needs_closed_run
+  expect plan_with_first_closed([(1, 50.001)]) is :no_wire_is_enough
+}
+
 test "the largest lengths, loads and prices don't overflow" {
   longest: Length = 92_233_720_368_547_758.07
   rows = "14,cu,3,15,\n12,cu,0.000001,9223372036854775.807,9223372036854775.807\n"

@@ -146,6 +146,7 @@ fn plan_lines(fix: Fix, limit: Limit) -> List<Text> {
       + "leaving {volts_text(plan.drop)} ({percent_text(plan.drop, limit)})"
     :too_many_runs => "no plan, since it has over {plans.max_runs} runs"
     :no_wire_is_enough => "no plan, since no priced wire is enough"
+    :needs_closed_run => "no plan, since a closed run would have to be pulled"
   }
 
   mark = if fix.may_be_out_of_date { ", may be out of date" } else { "" }

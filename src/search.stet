@@ -65,6 +65,11 @@ pub spec fn fits(picks: [Size], menus: [Menu], max_drop: Int) -> Bool {
   are_picks(picks, menus) and drop_of(picks, menus) <= max_drop
 }
 
+// Whether any way is within `max_drop`, which is far quicker to tell than which is the cheapest.
+pub fn can_fit(menus: [Menu], max_drop: i128) -> Bool {
+  not menus.any(menu => menu.is_empty()) and least_score(menus, 0) <= max_drop
+}
+
 // Returns a position in each menu, or none if every way exceeds `max_drop`. Of two ways with the
 // same totals, it takes the one with the earlier choice in the last menu where they differ.
 pub fn cheapest(menus: [Menu], max_drop: i128) -> List<Size>? {
@@ -75,15 +80,7 @@ pub fn cheapest(menus: [Menu], max_drop: i128) -> List<Size>? {
     }
   }
 
-  if menus.any(menu => menu.is_empty()) { return none }
-  if least_score(menus, 0) > max_drop {
-    prove every rival: List<Size> { not fits(rival, menus, max_drop) } by {
-      if are_picks(rival, menus) { scores_no_less(rival, menus, 0) }
-    }
-
-    return none
-  }
-
+  if not can_fit(menus, max_drop) { return none }
   rate = exchange_rate(menus, max_drop)
 
   // A tight budget is far quicker to search, so it starts near the least that a plan could cost.

@@ -53,6 +53,7 @@ test "the search agrees with trying every way" (seed: u64) {
 
     max_drop = rng.below(1 + menus.size * drops / 2)
     expect cheapest(menus, max_drop) == by_trying_all(menus, max_drop)
+    expect can_fit(menus, max_drop) == (by_trying_all(menus, max_drop) is not none)
   }
 }
 
