@@ -33,6 +33,13 @@ type WholeAmps = Int where 0 <= it <= 25
 type Hundredths = Int where 0 <= it <= 99
 type Thousandths = Int where 0 <= it <= 999
 
+// What ends a leg's name. Only the last is the mark of a closed run.
+table Remark | text: Str {
+  nothing    | ""
+  no_mark    | "closed office"
+  closed     | "(Closed)"
+}
+
 data Leg {
   feet: u8,
   part_foot: Hundredths,
@@ -40,14 +47,17 @@ data Leg {
   amps: WholeAmps,
   part_amp: Thousandths,
   is_named: Bool,
+  remark: Remark,
 }
 
 fn Leg.length(self) -> Int { Int(@feet) * 100 + @part_foot }
 fn Leg.load(self) -> Int { @amps * 1000 + @part_amp }
 
-fn Leg.name(self) -> Str {
-  if @is_named { "8 ft lights" } else { "" }
+fn Leg.name(self) -> Text {
+  if @is_named { "8 ft lights {@remark.text}" } else { @remark.text }
 }
+
+fn unmarked(legs: [Leg]) -> List<Leg> { legs.map(leg => Leg { ..leg, remark: :nothing }) }
 
 // What comes before the details. The last two may begin an earlier email, so it's unreadable.
 table Opening   | text: Str {
@@ -102,7 +112,7 @@ fn table_file() -> Text {
 fn message(note: Note) -> Text {
   runs = note.legs.map(leg => {
     fields = "{feet(leg.length())}, {leg.wire.size}, {leg.wire.material}, {amps(leg.load())}"
-    if leg.is_named { "Run: {fields}, {leg.name()}\n" } else { "Run: {fields}\n" }
+    if leg.name().is_empty() { "Run: {fields}\n" } else { "Run: {fields}, {leg.name()}\n" }
   })
 
   ending = match note.ending {
@@ -317,7 +327,7 @@ fn rewirings(legs: [Leg]) -> List<List<Leg>> {
   last = legs.last() else return [[]]
   wires = Wire.all.filter(wire => {
     is_thicker = wire.material == last.wire.material and Int(wire) > Int(last.wire)
-    wire == last.wire or (is_thicker and wire.price is not none)
+    wire == last.wire or (is_thicker and wire.price is not none and last.remark is not :closed)
   })
 
   rewirings(legs[..legs.size - 1]).flat_map(way => wires.map(wire => way + [Leg { ..last, wire }]))
@@ -353,7 +363,13 @@ fn expected_plans(notes: [Note], allowed: Allowed, labor: Int) -> Text {
     if is_sound(note.legs, allowed) { continue }
     mark = if unread_correction(notes, note) is none { "" } else { ", may be out of date" }
     way = best_rewiring(note.legs, allowed, labor) else {
-      lines.push("{title(note)} no plan, since no priced wire is enough{mark}")
+      reason = if best_rewiring(unmarked(note.legs), allowed, labor) is none {
+        "no priced wire is enough"
+      } else {
+        "a closed run would have to be pulled"
+      }
+
+      lines.push("{title(note)} no plan, since {reason}{mark}")
       incomplete = " (incomplete)"
       continue
     }
@@ -429,11 +445,13 @@ test "emails with only their details match the model" (notes: List<Note>, allowe
 }
 
 // The model tries every rewiring, so circuits are cut to five legs. Most emails are made readable.
+// Marks leave fewer circuits with a plan, so each job is tried without them too.
 fn for_planning(notes: [Note]) -> List<Note> {
+  has_marks = each(false, true)
   notes.map(note => Note {
     ..note,
     opening: :nothing,
-    legs: note.legs.first_items(5),
+    legs: if has_marks { note.legs.first_items(5) } else { unmarked(note.legs.first_items(5)) },
     ending: if note.ending is :bad_run { :bad_run } else { :nothing },
   })
 }
@@ -452,6 +470,7 @@ test "the plans at 3% of 120 V match the model" (notes: List<Note>, labor: u16) 
 test "a circuit that's rewired as its plan says is sound" (note: Note, first: Leg, labor: u16)
     with scenarios {
   var sent = Note { ..note, opening: :nothing, legs: [first] + note.legs, ending: :nothing }
+  if each(false, true) { sent.legs = unmarked(sent.legs) }
   command = "mail --table table --volts 120 --max-drop 3 --plan --labor {figure(labor, 2)}"
   scenarios.run(main.main, autostart: false, () => {
     write_file("table", table_file())
@@ -462,6 +481,7 @@ test "a circuit that's rewired as its plan says is sound" (note: Note, first: Le
     for at, edit leg in sent.legs {
       line =
         printed.lines().first_where(line => line.starts_with("    run {at + 1}: ")) else continue
+      expect leg.remark is not :closed
       leg.wire = Wire.all.first_where(wire => line.contains(" to {wire.size} {wire.material},"))
         else panic("a plan names a wire from the table")
     }
