@@ -25,13 +25,21 @@ pub type Outcome = planned(Plan) | too_many_runs | no_wire_is_enough | needs_clo
 fn is_closed(run: Run) -> Bool {
   claim if run.name.is_ascii() { result == run.name.lower_ascii().contains("(closed)") }
 
-  if run.name.is_ascii() { return has_mark(run.name) }
-
-  // A mark that's pasted can bring characters that nobody sees.
-  has_mark(unicode.split_where(run.name, unicode.is_default_ignorable).join(""))
+  visible_part(run.name).lower_ascii().contains("(closed)")
 }
 
-fn has_mark(name: Str) -> Bool { name.lower_ascii().contains("(closed)") }
+// A mark that's pasted can bring characters that nobody sees.
+fn visible_part(name: Str) -> Text {
+  if name.is_ascii() { return name }
+  var visible = ""
+  for c in name.chars {
+    invariant visible.size + _rest.size <= name.size
+
+    if not unicode.is_default_ignorable(c) { visible.push_char(c) }
+  }
+
+  visible
+}
 
 pub fn Step.cost(self) -> Cents {
   claim result == wire_cost_of(self) + labor_of(self)
@@ -93,6 +101,10 @@ spec fn is_allowed(
     and not checks.has_fault(runs_after(steps), limit)
 }
 
+spec fn can_be_fixed(runs: [Run], known: [Conductor], limit: Limit, labor: Labor) -> Bool {
+  any steps: List<Step> { is_allowed(steps, runs, known, limit, labor) }
+}
+
 pub fn plan(runs: [Run], known: [Conductor], limit: Limit, labor: Labor) -> Outcome {
   claim (result is :too_many_runs) == (runs.size > 40)
 
@@ -110,6 +122,20 @@ pub fn plan(runs: [Run], known: [Conductor], limit: Limit, labor: Labor) -> Outc
     }
   }
 
+  // No plan pulls a closed run.
+  claim if result is :planned(found) {
+    every at, run in runs {
+      if is_closed(run) { found.steps[at].pull is none }
+    }
+  }
+
+  // With no plan, a closed run is blamed exactly when there would be one without the marks.
+  claim if result is :needs_closed_run | :no_wire_is_enough {
+    (result is :needs_closed_run) == can_be_fixed(runs.map(unmarked), known, limit, labor)
+  }
+
+  claim if result is :needs_closed_run { runs.any(is_closed) }
+
   if runs.size > max_runs { return :too_many_runs }
 
   // A new wire changes no current, and the far end has the most drop. So only its drop is limited.
@@ -118,7 +144,7 @@ pub fn plan(runs: [Run], known: [Conductor], limit: Limit, labor: Labor) -> Outc
   proof all_are_on_the_menus(menus, choices, runs, known, limit, labor, max_drop)
 
   picks = search.cheapest(menus, max_drop) else {
-    is_blocked = runs.any(is_closed) and has_plan(without_marks(runs), known, limit, labor)
+    is_blocked = runs.any(is_closed) and has_plan(runs.map(unmarked), known, limit, labor)
     return if is_blocked { :needs_closed_run } else { :no_wire_is_enough }
   }
 
@@ -136,14 +162,27 @@ pub fn plan(runs: [Run], known: [Conductor], limit: Limit, labor: Labor) -> Outc
   })
 }
 
-fn without_marks(runs: [Run]) -> List<Run> {
-  runs.map(run => if is_closed(run) { Run { ..run, name: "" } } else { run })
+fn unmarked(run: Run) -> Run {
+  claim not is_closed(result) and result == Run { ..run, name: result.name }
+
+  if is_closed(run) { Run { ..run, name: "" } } else { run }
 }
 
 // This skips the search for the cheapest plan, which can be slow.
 fn has_plan(runs: [Run], known: [Conductor], limit: Limit, labor: Labor) -> Bool {
-  (menus, _) = menus_for(runs, known, limit, labor)
-  search.can_fit(menus, limit.max_drop())
+  proved require runs.size <= max_runs
+  claim result == can_be_fixed(runs, known, limit, labor)
+
+  (menus, choices) = menus_for(runs, known, limit, labor)
+  max_drop = limit.max_drop()
+  proof all_are_on_the_menus(menus, choices, runs, known, limit, labor, max_drop)
+  prove every picks: List<Size> {
+    if search.fits(picks, menus, max_drop) { can_be_fixed(runs, known, limit, labor) }
+  } by {
+    way_is_allowed(picks, menus, choices, runs, known, limit, labor, max_drop)
+  }
+
+  search.can_fit(menus, max_drop)
 }
 
 data Choice { step: Step, totals: Totals }

@@ -67,7 +67,17 @@ pub spec fn fits(picks: [Size], menus: [Menu], max_drop: Int) -> Bool {
 
 // Whether any way is within `max_drop`, which is far quicker to tell than which is the cheapest.
 pub fn can_fit(menus: [Menu], max_drop: i128) -> Bool {
-  not menus.any(menu => menu.is_empty()) and least_score(menus, 0) <= max_drop
+  claim result == any picks: List<Size> { fits(picks, menus, max_drop) }
+
+  if menus.any(menu => menu.is_empty()) { return false }
+  proof least_drop_is_reached(menus)
+  prove every rival: List<Size> {
+    if are_picks(rival, menus) { least_of(menus, 0) <= drop_of(rival, menus) }
+  } by {
+    scores_no_less(rival, menus, 0)
+  }
+
+  least_score(menus, 0) <= max_drop
 }
 
 // Returns a position in each menu, or none if every way exceeds `max_drop`. Of two ways with the

@@ -101,6 +101,27 @@ proof fn picks_add_up(
   }
 }
 
+proof fn way_is_allowed(
+  picks: [Size],
+  menus: [search.Menu],
+  choices: [List<Choice>],
+  runs: [Run],
+  known: [Conductor],
+  limit: Limit,
+  labor: Labor,
+  max_drop: i128,
+) {
+  require are_menus_for(menus, choices, runs, known, limit, labor) and runs.size <= max_runs
+  require search.fits(picks, menus, max_drop) and not limits.exceeds(max_drop, limit)
+  claim can_be_fixed(runs, known, limit, labor)
+
+  steps = range_list(0, runs.size).map(at => choices[at][picks[at]].step)
+  picks_add_up(picks, steps, menus, choices, runs, known, limit, labor, runs.size)
+  far_end_has_most(runs_after(steps), runs.size)
+  currents_stay(steps, runs)
+  prove is_allowed(steps, runs, known, limit, labor)
+}
+
 proof fn is_on_the_menus(
   steps: [Step],
   menus: [search.Menu],

@@ -128,6 +128,28 @@ proof fn scores_no_less(picks: [Size], menus: [Menu], rate: Int) {
   if last >= 0 { scores_no_less(picks[..last], menus[..last], rate) }
 }
 
+spec fn best_in(menu: [Totals]) -> Int {
+  menu.find_where(choice => choice.drop == least_in(menu, 0)) else 0
+}
+
+proof fn best_add_up(picks: [Size], menus: [Menu]) {
+  require are_picks(picks, menus)
+  require every at, pick in picks { menus[at][pick].drop == least_in(menus[at], 0) }
+  claim drop_of(picks, menus) == least_of(menus, 0)
+
+  last = picks.size - 1
+  if last >= 0 { best_add_up(picks[..last], menus[..last]) }
+}
+
+proof fn least_drop_is_reached(menus: [Menu]) {
+  require every menu in menus { menu.size > 0 }
+  claim any picks: List<Size> {
+    are_picks(picks, menus) and drop_of(picks, menus) == least_of(menus, 0)
+  }
+
+  best_add_up(menus.map(menu => best_in(menu)), menus)
+}
+
 proof fn halves_add_up(picks: [Size], menus: [Menu], half: Int) {
   require are_picks(picks, menus), 0 <= half <= picks.size
   claim are_picks(picks[..half], menus[..half]) and are_picks(picks[half..], menus[half..])
