@@ -290,6 +290,7 @@ fn merged(
 
   var frontier = List<Partial>(), next = 0
   for done, partial in shorter {
+    // What's been merged costs no more than what comes next from either list.
     invariant if next < earlier.size { costs_at_most(frontier, earlier[next].totals.cost) }
     invariant if done < shorter.size {
       costs_at_most(frontier, shorter[done].totals.cost + choice.cost)
