@@ -49,3 +49,16 @@ expect_total 45 '$27354.12'
 # Very many plans tie.
 write_mail 1 40 25 'run == 40 ? 12 : 0'
 expect_total 45 '$10195.40'
+
+# The closed run drops 1.842 V, so this is what the other 39 cost by themselves within 1.758 V.
+sed '/^Circuit/{n;s/$/, (closed)/;}' mail > marked
+mv marked mail
+expect_total 45 '$18017.57'
+
+# With every run closed, each of these circuits has to be tried without its marks too.
+write_mail 500 40 '5 + below(3500) / 100' 'below(800) / 1000'
+sed '/^Run/s/$/, (closed)/' mail > marked
+mv marked mail
+expect_total 45 '$0.00 (incomplete)'
+blamed=$(grep -c 'since a closed run would have to be pulled$' out)
+[ "$blamed" = 500 ] || { echo "expected 500 circuits to need a closed run, not $blamed"; exit 1; }
