@@ -42,11 +42,13 @@ this follows:
 Each run keeps its wire, for nothing, or is pulled again in a thicker, priced conductor of the same
 material. That costs its length times the price, rounded up to a cent, plus the labor. Afterwards no
 point is over the limit and no run is undersized. **A plan doesn't check conduit fill, terminals or
-ground wire size.**
+ground wire size.** A run that's [marked `(closed)`](#runs-that-are-closed-in) always keeps its
+wire, and the plan makes up for its drop with the other runs.
 
-A circuit gets no plan if no priced wire is enough, or if it has over 40 runs, and the total is then
-marked `(incomplete)`. An unreadable email doesn't mark the total, so look at that list too, and at
-any plan that `may be out of date`.
+A circuit gets no plan if it has over 40 runs, closed ones included, if no priced wire is enough
+even without its marks, or else if a closed run would have to be pulled. The total is then marked
+`(incomplete)`. An unreadable email doesn't mark the total, so look at that list too, and at any
+plan that `may be out of date`.
 
 ## What foremen write
 One circuit to an email, with its runs in order from the panel:
@@ -61,6 +63,19 @@ at its far end in amps, and an optional name with no commas. The length and the 
 units, and each run needs a line of its own. A load goes on its run's line, so one like `Load: 15 A`
 makes the email unreadable. A greeting, a signature and a quoted reply are ignored. A correction
 gives the whole circuit again, and the email that was sent last is used.
+
+### Runs that are closed in
+If a run is already under the slab or behind drywall, put `(closed)` anywhere in its name, in any
+case, and no plan will pull it. **The mark goes after the load's comma,** even if there's no other
+name:
+
+    Run: 60 ft, 12 AWG, copper, 0 A, home run (closed)
+    Run: 40 ft, 12 AWG, copper, 4 A, (closed)
+
+The parentheses are needed, so "closed office" is no mark. `4 A (closed)` lacks a comma and
+`0 A, home run, (closed)` has one too many, so either makes the email unreadable. Keep the mark on
+the run's own line, since one that wraps below the last run is missed with no warning. Only the
+email that's in use counts, so a correction has to give the marks again.
 
 ## What the office should know
 Save the foreman's own email, and not a forward of it, since old details that are sent again would
@@ -113,9 +128,14 @@ For every circuit that's checked, given the emails and the table as they were re
 About a plan, given the circuit's runs, the table, the limit and the labor:
 - Each run keeps its wire or gets a thicker, priced one of the same material from the table, and the
   circuit then has no point over the limit and no undersized run.
+- A closed run keeps its wire. A run whose name is plain ASCII is closed exactly when that has
+  `(closed)` in it, in any case. Finding the mark in other names is only tested.
 - Each run's cost is as given above, the plan's is their sum, and the drop left is the far end's.
-- No such plan is cheaper, and the answer is "no priced wire is enough" only if there's none. A
-  circuit is refused for its length exactly when it has over 40 runs.
+- A circuit is refused for its length exactly when it has over 40 runs. Any other gets a plan if
+  there's such a plan, and none is cheaper.
+- If there's none, the answer is that a closed run would have to be pulled exactly when there would
+  be one without the marks, and otherwise that no priced wire is enough. A circuit with no closed
+  run never gets the first answer.
 - The total is the sum of the plans, and also of the wire and the labor, to the cent.
 
 And about reading:
