@@ -108,7 +108,11 @@ foot of run, with all its wires, above 0 and with up to 3 decimals. Leave it bla
 that you can't buy. A run that already has that conductor may keep it.
 
 ## What's proved
-For every circuit that's checked, given the emails and the table as they were read:
+The proofs take the emails and the table as they were read. Most of reading, and laying out the
+report, is [only tested](#whats-only-tested). So a run or a `(closed)` that's missed in reading can
+still give a wrong answer.
+
+About the check:
 - A run's current is the sum of the loads at and beyond it. The drop at a point is the sum of the
   drops of the runs before it, with no rounding, and never decreases going away from the panel.
   Feet, amps, ohms per 1,000 feet, volts and percentages are scaled correctly.
@@ -121,48 +125,51 @@ For every circuit that's checked, given the emails and the table as they were re
 - Every email is used, superseded or unreadable. Each circuit that has a readable email is checked
   exactly once, with the runs of its latest one, and no other circuit is checked.
 - A circuit is marked as possibly out of date exactly when its name was found in an unreadable email
-  that isn't known to be older than the one in use. Finding the names is only tested.
-- The result needs attention exactly when an email is unreadable, or one that's used has a point
-  over the limit or an undersized run.
+  that isn't known to be older than the one in use.
+- All is well exactly when no email is unreadable, and no checked circuit has a point over the limit
+  or an undersized run.
 
 About a plan, given the circuit's runs, the table, the limit and the labor:
 - Each run keeps its wire or gets a thicker, priced one of the same material from the table, and the
   circuit then has no point over the limit and no undersized run.
 - A closed run keeps its wire. A run whose name is plain ASCII is closed exactly when that has
   `(closed)` in it, in any case. Finding the mark in other names is only tested.
-- Each run's cost is as given above, the plan's is their sum, and the drop left is the far end's.
-- A circuit is refused for its length exactly when it has over 40 runs. Any other gets a plan if
-  there's such a plan, and none is cheaper.
-- If there's none, the answer is that a closed run would have to be pulled exactly when there would
-  be one without the marks, and otherwise that no priced wire is enough. A circuit with no closed
-  run never gets the first answer.
+- A pulled run costs its length times the price, rounded up to a cent, plus the labor. The plan
+  costs the sum of its runs, and the drop that it leaves is the one at the far end.
+- A circuit is refused for having too many runs exactly when it has over 40. Any other gets the
+  cheapest plan that keeps these rules, if there is one.
+- If there isn't, a closed run is blamed exactly when there would be a plan without the marks.
+  Otherwise the reason is that no priced wire is enough.
 - The total is the sum of the plans, and also of the wire and the labor, to the cent.
 
-And about reading:
-- Each message that the mailbox reader gives becomes one email, in order, to the end of the file.
-- An email is accepted exactly when it has a date, its lines are accepted, all of its text is plain,
-  and no damage, no attached run and no sign that it was cut short or joined to another was found.
-- Lines that aren't blank keep their order, and none is dropped before an Outlook quote begins.
-- An accepted email has one run for each `Run:` line that was found, in the same order, and each is
-  the run on its line. Its length, size, material, load and name each come from their own field,
-  and its conductor is the table's one row for that size and material.
-- An email's lines are accepted exactly when one panel and one circuit are named before the runs,
-  there's a run, each run can be read, nothing else comes between the details, no other unquoted
-  line, nor either name, looks like a run, no `Load:` line with a figure was found, and no sign of a
-  forward or a quote was found above the details and below any `>` line that precedes them.
+About reading:
+- Once the mailbox is split into emails, none is skipped, repeated or moved.
+- An email is accepted exactly when it has a date, its text is all plain and keeps the next rule,
+  and none of these was found: damaged encoding, a run in an attachment, another email joined to it,
+  or a `From ` line that cut it in two.
+- Its text has to name one panel and one circuit, and then give one or more runs that can all be
+  read, with nothing else in between. Neither name, nor any other unquoted line, may look like a
+  run, and no `Load:` line may hold a figure. Any sign of a forward or a quote above the details
+  must have a `>` line between it and them.
+- Every line that isn't blank is looked at, in order, until an Outlook quote begins.
+- An accepted email has one run for each `Run:` line, in the same order. The run's length, size,
+  material, load and name each come from their own field, and its conductor is the table's one row
+  for that size and material.
 
 ## What's only tested
 - Splitting the mailbox into messages, decoding them, gathering their text, finding damage, cuts,
   joins and attached runs, reading senders and dates, and matching circuits' names. So it's only
-  tested that every email in the *file* is accounted for.
+  tested that every email in the *file* is accounted for. A file that was cut off between two runs
+  of a plain email isn't noticed, and that circuit is checked from the runs that are left.
 - Which line of an unreadable email is shown, and which circuits it names.
-- Telling a line's label, whether it's a sign of a forward or a quote, and where an Outlook quote
-  begins. Reading numbers, sizes, materials and the table's rows, and that a well-written run is
-  accepted.
+- Telling a line's label, whether it's blank or a sign of a forward or a quote, and where an Outlook
+  quote begins. Reading numbers, sizes, materials and the table's rows, and that a well-written run
+  is accepted.
 - Whether a name or an unlabeled line looks like a run. That's a guess, whose rules are in
   [NOTES.md](NOTES.md), so a run that's written loosely enough there can still be missed.
-- Which circuits are planned, which of several equally cheap plans is shown, how the wire is split
-  among the conductors, reading prices, and the marks `(incomplete)` and `may be out of date`.
+- That each circuit that needs a plan is planned, from its own runs, and which of several equally
+  cheap plans is shown. The feet and dollars listed for each conductor, reading prices, and adding
+  `(incomplete)` to the total and `may be out of date` to a plan.
 - That the search for a plan ends, and how soon. 500 ordinary circuits take under a second, and so
   do most circuits of 40 runs, though one with its whole load at the far end can take a few seconds.
   It can take 20 or more with made-up prices, such as ones that rise evenly as resistance falls.
