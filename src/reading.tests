@@ -1,0 +1,98 @@
+// These tests run the real main on emails that could lose a run, a load or a mark, or be lost.
+import server/scenarios { CommandResult, run_command, write_file }
+import ./main
+
+const wire = "size,material,ohms_per_kft,ampacity,price_per_ft\n14,copper,3.07,15,0.42\n"
+  + "12,copper,1.93,20,0.61\n10,copper,1.21,30,0.98\n8,copper,0.778,50,1.75\n"
+  + "6,copper,0.491,65,2.70\n4,copper,0.308,85,4.20\n"
+
+const monday = "From al@example.com Mon Dec 14 15:00:00 2026\nFrom: al@example.com\n"
+  + "Date: Mon, 14 Dec 2026 15:00:00 +0000\nSubject: Hall\n"
+
+const tuesday_separator = "From al@example.com Tue Dec 15 15:00:00 2026"
+
+fn hall(circuit: Int, feet: Int, name: Str = "hall") -> Text {
+  "Panel: LP-1\nCircuit: {circuit}\nRun: {feet} ft, 14 AWG, copper, 8 A, {name}\n"
+}
+
+fn email(body: Str) -> Text { "{monday}\n{body}\n" }
+
+fn correction(body: Str, separator: Str = tuesday_separator) -> Text {
+  "{separator}\nFrom: al@example.com\nDate: Tue, 15 Dec 2026 15:00:00 +0000\nSubject: Hall\n\n"
+    + "{body}\n"
+}
+
+// Each of these mailboxes has an unreadable email, so the exit code is 1.
+fn expect_report(emails: [Text], report: Str, options: Str = "") {
+  scenarios.run(main.main, autostart: false, () => {
+    write_file("table", wire)
+    write_file("mail", emails.join(""))
+    expect run_command("mail --table table --volts 120 --max-drop 3 {options}")
+      == CommandResult { exit_code: 1, stdout: "Allowed drop: 3% of 120 V\n{report}\n" }
+  })
+}
+
+fn label(number: Int) -> Text { "email {number} (al@example.com, 2026-12-14 15:00 UTC)" }
+
+// The report's section on `hall(circuit, 40)`.
+fn sound_hall(circuit: Int, email_number: Int) -> Text {
+  """
+    Panel LP-1, circuit {circuit}: drop within the limit
+      From {label(email_number)}
+      Run  Feeds  Length  Load  Current  Conductor      Smallest    Drop  Percent
+        1  hall    40 ft   8 A      8 A  14 AWG copper  14 AWG    1.97 V    1.64%
+    """
+}
+
+const other_lists = "Undersized runs\n  none\n\nSuperseded emails\n  none"
+const empty_lists = "Circuits to fix\n  none\n\n{other_lists}"
+
+test "an email doesn't vanish below a separator of an unusual form" with scenarios {
+  emails = [
+    email(hall(3, 40)),
+    correction(hall(3, 140), "From al@example.com 12/15/2026 3:00:00 PM"),
+    email(hall(5, 40)),
+    correction(hall(7, 140), "From MAILER-DAEMON"),
+    email(hall(9, 40)),
+  ]
+  report = """
+    Emails: 3 (1 used, 0 superseded, 2 unreadable)
+
+    {sound_hall(9, 3)}
+
+    {empty_lists}
+
+    Unreadable emails
+      {label(1)}: another email may be joined to it on this line
+        > From al@example.com 12/15/2026 3:00:00 PM
+      {label(2)}: another email may be joined to it on this line
+        > From MAILER-DAEMON
+    """
+  expect_report(emails, report)
+}
+
+test "an email doesn't vanish after a mailbox that ends in a quote's mark" with scenarios {
+  quote = "> From pat@example.com Mon Dec 14 12:00:00 2026\n> From: pat@example.com\n"
+    + "> Date: Mon, 14 Dec 2026 12:00:00 +0000\n"
+  outlook_quote = "From: Pat\nDate: Monday\nSubject: Hall\n\n{hall(7, 140)}"
+  emails = [
+    email("{hall(3, 40)}\n> Send me circuit 3.") + "> ",
+    correction(hall(3, 140)),
+    email("{hall(5, 40)}\n{quote}"),
+    email("From the panel outward:\n{hall(7, 40)}\n{outlook_quote}"),
+  ]
+  report = """
+    Emails: 3 (2 used, 0 superseded, 1 unreadable)
+
+    {sound_hall(5, 2)}
+
+    {sound_hall(7, 3)}
+
+    {empty_lists}
+
+    Unreadable emails
+      {label(1)}: another email may be joined to it on this line
+        > > {tuesday_separator}
+    """
+  expect_report(emails, report)
+}
