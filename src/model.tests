@@ -77,6 +77,7 @@ type Ending =
   | bad_run
   | joined_runs
   | joined_email
+  | odd_separator
   | lone_load
   | attached_email
 
@@ -99,6 +100,7 @@ const bad_run = "Run: 9, 12, cu, 1 A"
 const joined_runs = "Run: 9 ft, 12, cu, 1 A, hall Run: 9 ft 12 cu 1 A"
 const attached_run = "Run: 900 ft, 12, cu, 9 A"
 const joined_line = "Thanks, AlFrom bo@y Mon Jan 4 09:00:00 2027"
+const odd_separator = "From bo@y 1/4/2027 9:00:00 AM"
 
 fn table_file() -> Text {
   rows = Wire.all.reversed().map(wire => {
@@ -123,6 +125,7 @@ fn message(note: Note) -> Text {
     :bad_run => bad_run
     :joined_runs => joined_runs
     :joined_email => "{joined_line}\nFrom: bo@y\nSubject: Hall\n\nRun: 900 ft, 12, cu, 9 A"
+    :odd_separator => "\n{odd_separator}\nFrom: bo@y\nDate: 4 Jan 2027 09:00\nSubject: Hall\n\nHi"
     :lone_load => "Load: 15 A"
     :attached_email => "--b\nContent-Type: message/rfc822\n\nFrom: bo@y\n\n{attached_run}\n--b--"
   }
@@ -141,8 +144,9 @@ fn message(note: Note) -> Text {
 
 // Returns why the email is unreadable, and the line to blame.
 fn Note.problem(self) -> Text? {
-  if @ending is :joined_email {
-    return "another email may be joined to it on this line\n> {joined_line}"
+  if @ending is :joined_email | :odd_separator {
+    line = if @ending is :joined_email { joined_line } else { odd_separator }
+    return "another email may be joined to it on this line\n> {line}"
   }
 
   if @ending is :attached_email {
