@@ -29,6 +29,8 @@
 13. "A closed run would have to be pulled" appears only if no plan is allowed, but one would be
     without the marks. "No priced wire is enough" appears only if none would be even then.
 14. A circuit with no closed run is planned as if there were no such thing as a mark.
+15. An email that follows a `From ` line, and has From and Date headers, is used, superseded or part
+    of an unreadable one that's listed.
 
 ## Other rules
 - An undersized run is listed under a heading of its own, and doesn't put its circuit on the list to
@@ -86,6 +88,10 @@
   two mailboxes may have been joined there. The email that holds the line is unreadable, for that
   reason before any other, and the two count as one. That goes for a line in a header or an
   attachment too, and for one that itself begins with From. It's shown with its spacing kept.
+- It's the same for a line that begins with `From `, after any > marks and spaces, if unquoted
+  header lines follow it directly and include `From:` and `Date:`, in any case. A header line is a
+  word and a colon, or an indented line below one. A separator, or a line straight below one, is no
+  such join.
 - Circuits are listed by panel and then by circuit, with 2 before 10 in a name's first number.
   Emails are numbered in the file's order. A load's name is cut to 30 columns.
 - A table with a bad row, a conductor listed twice or no rows is refused, and so is one that isn't

@@ -95,8 +95,22 @@ Runs in an attached text or email aren't counted either, but if one begins with 
 is listed as unreadable. Keep each job in a mailbox of its own, and have a circuit's name written
 the same way each time, since circuit 01 isn't circuit 1.
 
-If you join two mailbox files, the first has to end with a newline. Otherwise the two emails at the
-join are listed as one unreadable email, with the line to break before its `From `.
+### Emails that are joined
+Each email in the file begins with a separator, such as
+`From al@example.com Tue Jan  5 15:00:00 2027`. If one is missed, two emails are listed as one
+unreadable email, since "another email may be joined to it on this line". Find that line in the
+file, where it may have one more `>` in front, and mend it:
+- If there's anything before the `From `, even a `>` or a space, break the line there. That happens
+  when you join two mailbox files and the first doesn't end with a newline.
+- If it's in another form, like `From MAILER-DAEMON` or `From al@example.com 1/5/2027 3:00:00 PM`,
+  cut it down to `From` and the sender's address, as in `From al@example.com`.
+- If no email begins there, and it's only text above a quoted heading, add a blank line below it.
+
+**These joins still go unnoticed,** so the second email is on no list, and may be skipped as a quote:
+- It has no `From ` line at all, or it was added in another encoding, such as UTF-16.
+- Its `From ` line has no usual date, and comes after other text, as in `ThanksFrom MAILER-DAEMON`.
+- Its `From ` line is in another form or follows a `>`, and the header doesn't come straight below
+  it, lacks `From:` or `Date:`, or is broken above one of those by a line that isn't a header's.
 
 ## The table
 A CSV file with the columns `size`, `material`, `ohms_per_kft` (for 1,000 feet of one conductor)

@@ -1,16 +1,26 @@
-// Finds where two mailboxes were joined. If the first lacks its last newline, the separator that
-// begins the second is left at the end of a line, where the mailbox reader doesn't look for it.
+// Finds where the mailbox reader misses a separator, and so joins two emails. One may be in a form
+// that it doesn't know. Or two mailboxes were joined, and the first lacked its last newline, which
+// leaves the separator that begins the second at the end of a line.
 import zone
 import extra/mbox
+import extra/mime
 
 // Returns the first line of a message that another email may be joined to.
 pub fn joined_line(message: [u8]) -> Text? {
-  var rest = message
-  while rest.find_bytes("From ") is some(at) {
-    start = if rest[..at].find_last('\n') is some(newline) { newline + 1 } else { 0 }
-    end = at + rest[at..].find_or_end('\n')
-    if is_joined(rest[start..end]) { return rest[start..end].trim().utf8_lossy() }
-    rest = rest[end..]
+  // No header is looked for below a line that starts by `searched_to`. That's the first line, which
+  // is straight below a separator, or a line in a header that has been found wanting already.
+  var end = 0, searched_to = 0
+  while message[end..].find_bytes("From ") is some(offset) {
+    at = end + offset
+    start = if message[..at].find_last('\n') is some(newline) { newline + 1 } else { 0 }
+    end = at + message[at..].find_or_end('\n')
+    line = message[start..end]
+    if ends_in_separator(line) { return line.trim().utf8_lossy() }
+    if start > searched_to and message[start..at].trim_chars(quote_marks).is_empty() {
+      header = header_at_start(try message[end..].strip_prefix("\n"))
+      if has_from_and_date(header) { return line.trim().utf8_lossy() }
+      searched_to = end + header.size
+    }
   }
 
   none
@@ -18,7 +28,31 @@ pub fn joined_line(message: [u8]) -> Text? {
 
 const quote_marks = ascii_set("> \t")
 
-fn is_joined(line: [u8]) -> Bool {
+// Returns the unquoted fields that the text begins with, and the indented lines that continue them.
+// mime.Headers would also take in the lines of prose between them.
+fn header_at_start(text: [u8]) -> [u8] {
+  var size = 0
+  for line in text.split_inclusive('\n') {
+    is_folded = size > 0 and line.first() is some(' ' | '\t')
+    if not (is_folded or is_field(line)) { break }
+    size += line.size
+  }
+
+  text[..size]
+}
+
+fn is_field(line: [u8]) -> Bool {
+  (label, some(_)) = line.cut(':') else return false
+  name = label.trim_end()
+  not (name.is_empty() or name.starts_with(">")) and name.all(byte => byte is '!'..='~')
+}
+
+fn has_from_and_date(header: [u8]) -> Bool {
+  fields = mime.Headers.parse(header)
+  fields.get("from") is not none and fields.get("date") is not none
+}
+
+fn ends_in_separator(line: [u8]) -> Bool {
   at = line.find_last_bytes("From ") else return false
   before = line[..at]
   is_quoted = before.has('>') and before.trim_chars(quote_marks).is_empty()
@@ -65,7 +99,7 @@ fn Escaper.escaped(edit self, lines: [u8]) -> List<u8> {
   var out = List<u8>()
   for line in lines.split_inclusive('\n') {
     if line.starts_with("From ") {
-      if is_joined(line) {
+      if ends_in_separator(line) {
         // The file's first email still needs a separator.
         if not @has_begun { out.extend(concat([line.trim(), "\n"])) }
         out.push('>')

@@ -39,3 +39,11 @@ awk 'BEGIN {
   print "\nRun: 1 ft, 10, al, 1 A"
 }' > mail
 expect_report 'Emails: 1 (0 used, 0 superseded, 1 unreadable)'
+
+# Each of these From lines has all the rest below it as a header, which mustn't be read every time.
+awk 'BEGIN {
+  print "From al@example.com Mon Jan  4 15:00:00 2027\nFrom: al@example.com\n"
+  for (n = 0; n < 300000; n++) print " From the roof\nNote: " n
+  print "From MAILER-DAEMON\nFrom: al@example.com\nDate: 5 Jan 2027 10:00"
+}' > mail
+expect_report '    > From MAILER-DAEMON'
