@@ -1,4 +1,5 @@
 // These tests run the real main on emails that could lose a run, a load or a mark, or be lost.
+import codec
 import server/scenarios { CommandResult, run_command, write_file }
 import ./main
 
@@ -93,6 +94,65 @@ test "an email doesn't vanish after a mailbox that ends in a quote's mark" with 
     Unreadable emails
       {label(1)}: another email may be joined to it on this line
         > > {tuesday_separator}
+    """
+  expect_report(emails, report)
+}
+
+const far_run = "Run: 100 ft, 14 AWG, copper, 6 A, far"
+
+fn with_file(circuit: Int, content_type: Str, name: Str, base64: Str) -> Text {
+  "{monday}MIME-Version: 1.0\nContent-Type: multipart/mixed; boundary=b\n\n"
+    + "--b\nContent-Type: text/plain\n\n{hall(circuit, 40)}\n"
+    + "--b\nContent-Type: {content_type}\nContent-Disposition: attachment; filename={name}\n"
+    + "Content-Transfer-Encoding: base64\n\n{base64}\n\n--b--\n\n"
+}
+
+test "a run in a .txt file of no particular type isn't skipped" with scenarios {
+  emails = [
+    with_file(1, "application/octet-stream", "rest.txt", codec.base64("{far_run}\n")),
+    with_file(2, "application/octet-stream", "REST.TXT", codec.base64("{far_run}\r\n")),
+    with_file(3, "application/octet-stream", "gate.txt", codec.base64("Use the north gate.\n")),
+    with_file(4, "image/jpeg", "box.jpg", "/9j/4AAQ"),
+  ]
+  report = """
+    Emails: 4 (2 used, 0 superseded, 2 unreadable)
+
+    {sound_hall(3, 3)}
+
+    {sound_hall(4, 4)}
+
+    {empty_lists}
+
+    Unreadable emails
+      {label(1)}: this run is in an attachment, which isn't read
+        > {far_run}
+      {label(2)}: this run is in an attachment, which isn't read
+        > {far_run}
+    """
+  expect_report(emails, report)
+}
+
+test "an attached run isn't lost after a heading, a rule or a CR, or to damage" with scenarios {
+  whole = codec.base64("The rest:\n{far_run}\n")
+  emails = [
+    with_file(1, "text/html", "rest.html", codec.base64("<h2>The rest</h2>{far_run}")),
+    with_file(2, "text/html", "rest.html", codec.base64("The rest<hr>{far_run}")),
+    with_file(3, "text/plain", "rest.txt", codec.base64("The rest\r{far_run}\r")),
+    with_file(4, "text/plain", "rest.txt", "{whole[..3]}{whole[4..]}"),
+  ]
+  report = """
+    Emails: 4 (0 used, 0 superseded, 4 unreadable)
+
+    {empty_lists}
+
+    Unreadable emails
+      {label(1)}: this run is in an attachment, which isn't read
+        > {far_run}
+      {label(2)}: this run is in an attachment, which isn't read
+        > {far_run}
+      {label(3)}: this run is in an attachment, which isn't read
+        > {far_run}
+      {label(4)}: a part's Base64, quoted-printable or uuencode is damaged
     """
   expect_report(emails, report)
 }
