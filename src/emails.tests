@@ -403,3 +403,91 @@ test "a run isn't lost in an attached email that's damaged, or saved with its se
   outer = attach(inner, each(Attaching.all), body, "outer").replace("\nFrom ", "\n>From ")
   expect problem_of(read_one(outer)) is not none
 }
+
+// Returns an email with this file attached, inside as many attached emails as there are levels.
+fn with_file(header: Str, encoded: Str, levels: [Attaching]) -> Email {
+  part = "Content-Disposition: attachment\n{header}\n\n{encoded}"
+  text = if levels.is_empty() { body } else { "Hi" }
+  message = "{usual_header}Content-Type: multipart/mixed; boundary=b\n\n--b\n\n{text}\n"
+    + "--b\n{part}\n--b--\n"
+  read_one(attach_all(message, levels))
+}
+
+fn in_base64(content_type: Str) -> Text {
+  "Content-Type: {content_type}\nContent-Transfer-Encoding: base64"
+}
+
+const attached_run = "Run: 9 ft, 12, cu, 1 A"
+
+fn attached_run_problem() -> Problem {
+  Problem { reason: "this run is in an attachment, which isn't read", line: attached_run }
+}
+
+type FewAttachings = List<Attaching> where it.size <= 2
+
+test "a file is searched just if it's a text by type or name, however its lines end" (
+  levels: FewAttachings,
+) {
+  kind = each("text/plain", "text/html", "application/octet-stream", "image/png")
+  name = each("r.txt", "R.Txt", "r.txt.doc", "rtxt")
+  text = ["> Hi", "The rest", attached_run, "Al"].join(each("\n", "\r\n", "\r"))
+  is_searched = kind.starts_with("text/") or name is "r.txt" | "R.Txt"
+  expect problem_of(with_file(in_base64("{kind}; name={name}"), codec.base64(text), levels))
+    == if is_searched { some(attached_run_problem()) } else { none }
+}
+
+test "a run is found in a saved email, however its lines end" {
+  saved = "{usual_header}Subject: Hall\n\nThe rest\n{attached_run}\n".replace(
+    "\n",
+    each("\n", "\r\n", "\r"),
+  )
+  header = in_base64(each("message/rfc822", "application/octet-stream; name=r.eml"))
+  expect problem_of(with_file(header, codec.base64(saved), [])) == attached_run_problem()
+}
+
+test "a .txt file is searched even if it's uuencoded in the email's text" {
+  file = "begin 644 rest.txt\n*4G5N.B Y(&9T\"@  \n`\nend\n"
+  expect problem_of(read_one("{usual_header}\n{body}{file}"))?.line == "Run: 9 ft"
+}
+
+// These are the elements that the HTML standard has a browser put on lines of their own.
+const block_tags = "address article aside blockquote body caption center dd details dialog dir div "
+  + "dl dt fieldset figcaption figure footer form h1 h2 h3 h4 h5 h6 header hgroup hr legend li "
+  + "listing main menu nav ol p pre search section summary table tr ul xmp"
+
+test "a run is found wherever a browser would begin a line with it" {
+  tags = block_tags.words().list()
+  tag = tags[each(0..tags.size)]
+  page = each("The rest<{tag}>{attached_run}</{tag}>Al", "<{tag}>The rest</{tag}>{attached_run}")
+  expect problem_of(with_file("Content-Type: text/html", page, [])) == attached_run_problem()
+}
+
+test "a run is found below a page's title, and across a row's cells" {
+  page = each("<title>Rest</title>{attached_run}", "<tr><td>Run: <td>9 ft, 12, cu, 1 A")
+  expect problem_of(with_file("Content-Type: text/html", page, [])) == attached_run_problem()
+}
+
+test "damage counts in an attached text or email as it does inline, but not in a photo" (
+  levels: FewAttachings,
+  position: u8,
+) {
+  whole = codec.base64("The rest:\n{attached_run}\n")
+  cut = Int(position) % whole.size
+  (encoding, damaged) = each(
+    ("base64", "{whole[..cut]}{whole[cut + 1..]}"),
+    ("base64", "{whole[..cut]}!{whole[cut + 1..]}"),
+    ("rot13", "Eha: 9 sg"),
+  )
+  content = "Content-Transfer-Encoding: {encoding}\n\n{damaged}"
+  inline = problem_of(read_one("{usual_header}{content}"))
+  expect inline is some(problem) and problem.line is none
+
+  for kind in ["text/plain", "application/pdf; name=r.txt", "message/rfc822", "image/png"] {
+    header = "Content-Type: {kind}\nContent-Transfer-Encoding: {encoding}"
+    expect problem_of(with_file(header, damaged, levels))
+      == if kind == "image/png" { none } else { inline }
+  }
+
+  expect problem_of(with_file("Content-Type: message/rfc822", "{usual_header}{content}", levels))
+    == inline
+}
