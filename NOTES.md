@@ -4,6 +4,9 @@
 - Should `(closed)` on a line below the last run make the email unreadable? A mail program that
   wraps that run's line can put it there. Emails are read as before, so the mark is lost with no
   warning, and a plan may pull that run.
+- Should a rest.txt that's uuencoded in an email's text be searched for runs? A .txt file is a text
+  whatever its type, yet uuencoded files aren't searched. For now its name decides, so it's
+  searched, since that loses no run.
 
 ## Rules that must always hold
 1. A run's current is the sum of the loads at and beyond it.
@@ -71,6 +74,10 @@
   unreadable if a text or an email that's attached to it has an unquoted `Run:` line. An attached
   email's own attachments are searched too, and a file whose name ends in .eml is taken for an
   email. Emails that are attached more than 100 deep count as damage.
+- An attached file is a text if its type says so, or if its name ends in .txt, in any case. Its
+  lines may end in CR alone, and in HTML they also end at a heading, a rule or any other block, but
+  not at a table's cell. Damaged or unknown encoding in an attached text or email makes the email
+  unreadable, ahead of any run in that file. In other files it doesn't matter.
 - An email that uses a conductor that isn't in the table is unreadable.
 - An email's date is its Date header, in UTC if that has no known zone, or the mailbox's date for it
   if there's no such header. One that can't be dated is unreadable. Of two with the same date, the

@@ -89,11 +89,15 @@ still read as new details,** unless it's marked with `>` or has an English Outlo
 - A load in a sentence, such as "plus a 15 A heater".
 - Runs inside a quoted email, even if the foreman added them there. Under Outlook's heading, the
   quote goes on to the end of the email.
-- Anything in a photo, a PDF or a spreadsheet.
+- Anything in an attached file other than a text or an email. Photos, PDFs, spreadsheets, and Word,
+  RTF, .msg, .mbox and uuencoded files aren't searched.
 
-Runs in an attached text or email aren't counted either, but if one begins with `Run:`, the email
-is listed as unreadable. Keep each job in a mailbox of its own, and have a circuit's name written
-the same way each time, since circuit 01 isn't circuit 1.
+Runs in an attached text or email aren't counted either, but if one begins with `Run:`, or the
+file's encoding is damaged, the email is listed as unreadable. That goes for any file that's sent as
+text or as an email, and for any whose name ends in .txt or .eml, even a uuencoded one.
+
+Keep each job in a mailbox of its own, and have a circuit's name written the same way each time,
+since circuit 01 isn't circuit 1.
 
 ### Emails that are joined
 Each email in the file begins with a separator, such as
@@ -106,7 +110,7 @@ file, where it may have one more `>` in front, and mend it:
   cut it down to `From` and the sender's address, as in `From al@example.com`.
 - If no email begins there, and it's only text above a quoted heading, add a blank line below it.
 
-**These joins still go unnoticed,** so the second email is on no list, and may be skipped as a quote:
+**These joins can still go unnoticed,** and the second email is then on no list:
 - It has no `From ` line at all, or it was added in another encoding, such as UTF-16.
 - Its `From ` line has no usual date, and comes after other text, as in `ThanksFrom MAILER-DAEMON`.
 - Its `From ` line is in another form or follows a `>`, and the header doesn't come straight below

@@ -4,6 +4,7 @@ import system
 import zone
 import extra/mbox
 import extra/mime
+import html/appearance
 import ./conductors { Conductor }
 import ./details { Circuit, CircuitName, Line, Problem }
 import ./joins
@@ -140,7 +141,10 @@ fn text_of(part: mime.Part) -> Text {
   text
 }
 
-fn breaks_line(tag: Str) -> Bool { tag is "body" | "br" | "div" | "li" | "p" | "pre" | "tr" }
+// A row's cells stay on one line, since a label and its value may each have their own.
+fn breaks_line(tag: Str) -> Bool {
+  tag == "body" or (appearance.separates_words(tag) and tag is not "td" | "th")
+}
 
 fn is_plain(part: mime.Part) -> Bool { part.headers.content_type() == "text/plain" }
 
@@ -159,12 +163,16 @@ fn require_whole_text(parts: [mime.Part], damage: [mime.RecoverableError]) fails
       fail Problem { reason: "it has HTML with no plain text version" }
     }
 
-    _ = part.decoded_body_strict() catch e { fail Problem { reason: e.message } }
+    _ = undamaged_body(part)
   }
 }
 
+fn undamaged_body(part: mime.Part) -> List<u8> fails Problem {
+  part.decoded_body_strict() catch e { fail Problem { reason: e.message } }
+}
+
 // Fails with the first Run line in an attached text or email that isn't also one of the email's own
-// `texts`. It also fails if some of an attached email is beyond the parser's limits, and so unseen.
+// `texts`. It also fails if some of one is unseen, being damaged or beyond the parser's limits.
 fn require_no_attached_run(root: mime.Part, texts: [mime.Part], depth: Int = 0) fails Problem {
   if depth > mime.Limits {}.max_depth {
     fail Problem { reason: "{mime.RecoverableError.too_deep}" }
@@ -173,7 +181,7 @@ fn require_no_attached_run(root: mime.Part, texts: [mime.Part], depth: Int = 0) 
   own = Set.of(texts.map(part => part.start))
   for part in root.attachments() {
     if own.has(part.start) { continue }
-    if is_text(part) { require_no_run(lines_in([part])) }
+    if is_text(part) { require_no_run([part]) }
     if is_email(part) { require_no_run_in_email(part, depth + 1) }
   }
 }
@@ -181,7 +189,8 @@ fn require_no_attached_run(root: mime.Part, texts: [mime.Part], depth: Int = 0) 
 fn require_no_run_in_email(part: mime.Part, depth: Int) fails Problem {
   // It's been parsed already, unless it's encoded or isn't declared to be an email.
   if part.parts is [parsed] { return require_no_run_anywhere(parsed, depth) }
-  bytes = part.decoded_body_lossy()
+  var bytes = undamaged_body(part)
+  if not bytes.has('\n') { bytes = bytes.replace("\r", "\n") }  // The parser needs LFs.
   (inner, damage) = mime.parse(bytes, mime.Limits {})
   require_no_run_anywhere(inner, depth)
   if damage.first_where(kind => kind is :too_deep | :too_many_parts) is some(kind) {
@@ -191,11 +200,13 @@ fn require_no_run_in_email(part: mime.Part, depth: Int) fails Problem {
 
 fn require_no_run_anywhere(email: mime.Part, depth: Int) fails Problem {
   texts = email.body_parts("text/plain")
-  require_no_run(lines_in(texts))
+  require_no_run(texts)
   require_no_attached_run(email, texts, depth)
 }
 
-fn require_no_run(lines: [Line]) fails Problem {
+fn require_no_run(texts: [mime.Part]) fails Problem {
+  for part in texts { _ = undamaged_body(part) }
+  lines = details.lines_of(texts.map(text_of).join("\n").replace("\r", "\n"))
   if lines.first_where(line => line.kind is :run(_)) is some(line) {
     fail Problem { reason: "this run is in an attachment, which isn't read", line: line.text }
   }
@@ -204,13 +215,16 @@ fn require_no_run(lines: [Line]) fails Problem {
 // A multipart is only an attachment if its boundary is missing, which leaves its text undivided.
 fn is_text(part: mime.Part) -> Bool {
   (kind, _) = part.headers.content_type().cut('/')
-  kind is "text" | "multipart"
+  kind is "text" | "multipart" or name_ends_with(part, ".txt")
 }
 
-// Some mail programs attach a saved email as a file of no particular type.
 fn is_email(part: mime.Part) -> Bool {
-  part.headers.content_type() is "message/rfc822" | "message/global"
-    or (part.headers.file_name() is some(name) and name.lower_ascii().ends_with(".eml"))
+  part.headers.content_type() is "message/rfc822" | "message/global" or name_ends_with(part, ".eml")
+}
+
+// Some mail programs attach a text or a saved email as a file of no particular type.
+fn name_ends_with(part: mime.Part, extension: Str) -> Bool {
+  part.headers.file_name() is some(name) and name.lower_ascii().ends_with(extension)
 }
 
 fn sender_of(headers: mime.Headers, message: mbox.Message) -> Text {
