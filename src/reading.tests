@@ -156,3 +156,37 @@ test "an attached run isn't lost after a heading, a rule or a CR, or to damage" 
     """
   expect_report(emails, report)
 }
+
+test "a second run in a name isn't skipped if its size is like #14 or 1/0" with scenarios {
+  emails = [
+    email(hall(1, 40, "hall then 100 ft of #14 to the far light")),
+    email(hall(2, 40, "hall then #14 to a 10 A heater")),
+    email(hall(3, 40, "hall then 100 ft of 1/0")),
+    email(hall(4, 40, "room #12")),
+    email(hall(5, 40, "room #101 8 ft strips")),
+  ]
+  report = """
+    Emails: 5 (2 used, 0 superseded, 3 unreadable)
+
+    Panel LP-1, circuit 4: drop within the limit
+      From {label(4)}
+      Run  Feeds     Length  Load  Current  Conductor      Smallest    Drop  Percent
+        1  room #12   40 ft   8 A      8 A  14 AWG copper  14 AWG    1.97 V    1.64%
+
+    Panel LP-1, circuit 5: drop within the limit
+      From {label(5)}
+      Run  Feeds                  Length  Load  Current  Conductor      Smallest    Drop  Percent
+        1  room #101 8 ft strips   40 ft   8 A      8 A  14 AWG copper  14 AWG    1.97 V    1.64%
+
+    {empty_lists}
+
+    Unreadable emails
+      {label(1)}: the name may hold another run, which needs a line of its own
+        > Run: 40 ft, 14 AWG, copper, 8 A, hall then 100 ft of #14 to the far light
+      {label(2)}: the name may hold another run, which needs a line of its own
+        > Run: 40 ft, 14 AWG, copper, 8 A, hall then #14 to a 10 A heater
+      {label(3)}: the name may hold another run, which needs a line of its own
+        > Run: 40 ft, 14 AWG, copper, 8 A, hall then 100 ft of 1/0
+    """
+  expect_report(emails, report)
+}
