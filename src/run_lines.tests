@@ -100,3 +100,44 @@ test "a room's number isn't taken for loads" {
   name = each("1A1", "2A-3", "1-2A", "101A & 102", "2A and 2B")
   expect parse("50 ft, 12, cu, 6 A, {name}").name == name
 }
+
+// Returns the ways to write a size that tell it from any other number.
+fn spellings(gauge: conductors.Gauge) -> List<Text> {
+  match gauge {
+    :awg(number) => ["{gauge}", "#{number}", "# {number}", "#{number} AWG"]
+    :aught(count) => ["{gauge}", "{count}/0", "#{count}/0"]
+    :kcmil(area) => ["{gauge}", "{area}MCM"]
+  }
+}
+
+test "a size in a name is one part of a run, however it's written" (gauge: conductors.Gauge) {
+  other = each("100 ft", "a 10 A heater")
+  for size in spellings(gauge) {
+    expect parse_gauge(size) == gauge
+    expect parse("50 ft, 12, cu, 6 A, room {size}").name == "room {size}"
+    for name in [
+      "{other} on {size}",
+      "{size} to {other}",
+      "2x{size} THHN {other}",
+      "{other} ({size})",
+    ] {
+      expect parse("50 ft, 12, cu, 6 A, {name}") fails :second_run
+    }
+  }
+}
+
+test "a number that's no wire size isn't taken for one" {
+  name = "room {each("12", "#0", "#41", "#101", "#250", "#", "5/0", "11/0", "1/05", "1/2", "/0")} "
+    + each("8 ft strips", "20 A outlet")
+  expect parse("50 ft, 12, cu, 6 A, {name}").name == name
+}
+
+test "one number in a name isn't both a size and a load" {
+  expect parse("50 ft, 12, cu, 6 A, apt #2A bath 1").name == "apt #2A bath 1"
+}
+
+test "a size counts with letters after it" {
+  expect parse(
+    "50 ft, 12, cu, 6 A, 100 ft of {each("#14THHN", "#12/2", "#10's", "1/0xhhw")}"
+  ) fails :second_run
+}
