@@ -63,6 +63,8 @@
   isn't counted. A name that may hold another run makes the email unreadable: one with two of those
   three, with `Run:` before a number, or with a material between two numbers. So does a name that's
   only loads, such as "10 A + 4 A".
+- In a load's name, #1 to #40 and 1/0 to 4/0 count as conductors, whether or not the table has them.
+  "#2A" counts only as a load.
 - Lines before or after the details that begin with > are ignored. So is everything from a `From:`
   line that's followed by a `Sent:` line, which is how Outlook quotes an earlier email. It's the
   same if a `Subject:` line follows before any details, unless "Forwarded message" is just above.

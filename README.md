@@ -64,6 +64,10 @@ units, and each run needs a line of its own. A load goes on its run's line, so o
 makes the email unreadable. A greeting, a signature and a quoted reply are ignored. A correction
 gives the whole circuit again, and the email that was sent last is used.
 
+A name may mention a length, a conductor or a load, but two of those look like another run, and make
+the email unreadable. A size like `#14` or `1/0` counts as a conductor. So `room #12` is read, but
+**`room #12 8 ft strips` is refused.** Write `room 12 8 ft strips`. `#101` is no wire size.
+
 ### Runs that are closed in
 If a run is already under the slab or behind drywall, put `(closed)` anywhere in its name, in any
 case, and no plan will pull it. **The mark goes after the load's comma,** even if there's no other

@@ -116,10 +116,31 @@ fn name_may_hold_run(name: Str) -> Bool {
   if not has_two_numbers(lower) { return has_run_label(lower) }  // Each part has its own number.
   parts = [
     has_number_in(lower, length_units),
-    has_number_in(lower, size_units) or has_terms(lower, [:number, :material]),
+    has_number_in(lower, size_units)
+      or has_terms(lower, [:number, :material])
+      or has_hash_size(lower)
+      or has_aught_size(lower),
     has_number_in(lower, load_units),
   ]
   parts.count(is_there => is_there) >= 2 or has_run_without_units(lower)
+}
+
+// As in "#14", but not "#101", nor "#2a", whose number already counts as a load.
+fn has_hash_size(text: Str) -> Bool {
+  (_, some(rest)) = text.cut('#') else return false
+  rest.split('#').any(piece => {
+    (number, after) = unicode.split_prefix_where(piece.trim_start(), c => c.is_digit())
+    (unit, _) = unicode.split_prefix_where(after, c => c is 'a'..='z')
+    parse_gauge("#{number}") is not none and not load_units.has(unit)
+  })
+}
+
+// As in "1/0", but not "11/0" or "1/05".
+fn has_aught_size(text: Str) -> Bool {
+  text.contains("/0")
+    and unicode
+      .split_where(text, c => c is not '0'..='9' | '/')
+      .any(figure => parse_gauge(figure.trim_chars("/")) is some(:aught(_)))
 }
 
 // As in "lights run: 200" or "200 14 cu 10".
