@@ -190,3 +190,46 @@ test "a second run in a name isn't skipped if its size is like #14 or 1/0" with 
     """
   expect_report(emails, report)
 }
+
+test "a mark neither hides a second load nor spoils a tag" with scenarios {
+  emails = [
+    email(hall(1, 140, "10 A (closed)")),
+    email(hall(2, 140, "(Closed) 10 A + 4 A")),
+    email(hall(3, 140, "2AL1 (closed)")),
+    email(hall(4, 140, "10 A heater (closed)")),
+  ]
+  report = """
+    Emails: 4 (2 used, 0 superseded, 2 unreadable)
+
+    Panel LP-1, circuit 3: OVER THE LIMIT
+      From {label(3)}
+      Run  Feeds          Length  Load  Current  Conductor      Smallest    Drop  Percent
+        1  2AL1 (closed)  140 ft   8 A      8 A  14 AWG copper  14 AWG    6.88 V    5.74%  over
+
+    Panel LP-1, circuit 4: OVER THE LIMIT
+      From {label(4)}
+      Run  Feeds                 Length  Load  Current  Conductor      Smallest    Drop  Percent
+        1  10 A heater (closed)  140 ft   8 A      8 A  14 AWG copper  14 AWG    6.88 V    5.74%  over
+
+    Circuits to fix
+      Panel LP-1, circuit 3: over the limit from run 1, reaching 6.88 V (5.74%)
+      Panel LP-1, circuit 4: over the limit from run 1, reaching 6.88 V (5.74%)
+
+    {other_lists}
+
+    Unreadable emails
+      {label(1)}: a run has one load, so add these together
+        > Run: 140 ft, 14 AWG, copper, 8 A, 10 A (closed)
+      {label(2)}: a run has one load, so add these together
+        > Run: 140 ft, 14 AWG, copper, 8 A, (Closed) 10 A + 4 A
+
+    Plans
+      Panel LP-1, circuit 3: no plan, since a closed run would have to be pulled
+      Panel LP-1, circuit 4: no plan, since a closed run would have to be pulled
+
+    Cost of the plans
+      Labor: $0.00
+      Total: $0.00 (incomplete)
+    """
+  expect_report(emails, report, "--plan")
+}
