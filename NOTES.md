@@ -34,6 +34,7 @@
 14. A circuit with no closed run is planned as if there were no such thing as a mark.
 15. An email that follows a `From ` line, and has From and Date headers, is used, superseded or part
     of an unreadable one that's listed.
+16. Adding `(closed)` to the end of a run's name never changes whether its email is read.
 
 ## Other rules
 - An undersized run is listed under a heading of its own, and doesn't put its circuit on the list to
@@ -115,8 +116,8 @@
   Closed runs count toward the 40.
 - Invisible characters inside `(closed)` don't count, but spaces do, so `( closed )` is no mark. Nor
   is `(closed)` in a panel's or a circuit's name, or anywhere else outside a run's name.
-- The mark is read as part of the name. So a name like `2AL1 (closed)` is no longer just a tag, and
-  makes the email unreadable.
+- A run's name is judged as if its marks weren't there, and is shown with them. So `10 A (closed)`
+  is a second load, and `2AL1 (closed)` is a tag.
 - Plans are in the report's order. The first line for a circuit that may be out of date says so,
   even if it has no plan, and its plan counts in the total.
 - Wire is listed copper first, thinnest first, and its dollars are the sums of the runs' rounded

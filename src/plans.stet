@@ -1,11 +1,11 @@
 // Works out which of a circuit's runs to pull again, and in what, to fix it for the least cost.
 part proofs/plans
 
-import unicode
 import ./checks
 import ./conductors { Conductor }
 import ./drops { Drop, Run }
 import ./limits { Limit }
+import ./marks
 import ./search { Totals }
 import ./units { Cents, Dollars, DollarsPerFoot, Feet, Labor, Length, Milliamps, Price }
 
@@ -25,20 +25,7 @@ pub type Outcome = planned(Plan) | too_many_runs | no_wire_is_enough | needs_clo
 fn is_closed(run: Run) -> Bool {
   claim if run.name.is_ascii() { result == run.name.lower_ascii().contains("(closed)") }
 
-  visible_part(run.name).lower_ascii().contains("(closed)")
-}
-
-// A mark that's pasted can bring characters that nobody sees.
-fn visible_part(name: Str) -> Text {
-  if name.is_ascii() { return name }
-  var visible = ""
-  for c in name.chars {
-    invariant visible.size + _rest.size <= name.size
-
-    if not unicode.is_default_ignorable(c) { visible.push_char(c) }
-  }
-
-  visible
+  marks.has_mark(run.name)
 }
 
 pub fn Step.cost(self) -> Cents {

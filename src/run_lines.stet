@@ -2,6 +2,7 @@
 import unicode
 import ./conductors { Conductor, material_named, parse_gauge }
 import ./drops { Run }
+import ./marks { without_marks }
 import ./units { Amps, Feet, Length, Load }
 
 pub table RunError | message: Str {
@@ -40,8 +41,9 @@ pub fn parse_run(text: Str, known: [Conductor]) -> Run {
   material = material_named(fields[2].lower_ascii()) else fail RunError.bad_material
   load = parse_load(fields[3]) else fail RunError.bad_load
   name = if fields.size == 5 { fields[4] } else { "" }
-  if is_only_loads(name) { fail RunError.second_load }
-  if name_may_hold_run(name) { fail RunError.second_run }
+  unmarked = without_marks(name)
+  if is_only_loads(unmarked) { fail RunError.second_load }
+  if name_may_hold_run(unmarked) { fail RunError.second_run }
   conductor = conductors.find(known, gauge, material) else fail RunError.not_in_table
   Run { length, conductor, load, name }
 }
@@ -60,7 +62,8 @@ spec fn is_written_as(run: Run, fields: [Str]) -> Bool {
     and material_named(fields[2].lower_ascii()) == run.conductor.material
     and parse_load(fields[3]) == run.load
     and run.name == (fields.get(4) else "")
-    and not name_may_hold_run(run.name)
+    and not is_only_loads(without_marks(run.name))
+    and not name_may_hold_run(without_marks(run.name))
 }
 
 fn parse_length(text: Str) -> Length? {
