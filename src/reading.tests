@@ -233,3 +233,79 @@ test "a mark neither hides a second load nor spoils a tag" with scenarios {
     """
   expect_report(emails, report, "--plan")
 }
+
+const misplaced = "(closed) must be in a run's name, on its Run: line"
+
+// The report's sections on `hall(circuit, 140)`, with this warning below the circuit's heading.
+fn long_hall(circuit: Int, email_number: Int, warning: Str = "") -> Text {
+  """
+    Panel LP-1, circuit {circuit}: OVER THE LIMIT
+      From {label(email_number)}{warning}
+      Run  Feeds  Length  Load  Current  Conductor      Smallest    Drop  Percent
+        1  hall   140 ft   8 A      8 A  14 AWG copper  14 AWG    6.88 V    5.74%  over
+
+    Circuits to fix
+      Panel LP-1, circuit {circuit}: over the limit from run 1, reaching 6.88 V (5.74%)
+
+    {other_lists}
+    """
+}
+
+fn long_hall_plan(circuit: Int, warning: Str = "") -> Text {
+  """
+    Plans
+      Panel LP-1, circuit {circuit}: $137.20, leaving 2.72 V (2.26%){warning}
+        run 1: 140 ft, 14 AWG to 10 AWG copper, $137.20
+
+    Cost of the plans
+      10 AWG copper: 140 ft, $137.20
+      Labor: $0.00
+      Total: $137.20
+    """
+}
+
+test "a mark that's off its run's line isn't lost, unless it's quoted" with scenarios {
+  emails = [
+    email(hall(1, 140, "home run\n(closed)")),
+    email(hall(2, 140, "home run under the slab to the\neast wing (CLOSED)")),
+    email("The home run is (closed) now.\n\n{hall(3, 140)}"),
+    email(
+      "{hall(4, 140)}\n> Write (closed) if it is.\n\nFrom: Pat\nSent: Monday\n\nIs it (closed)?\n"
+    ),
+  ]
+  report = """
+    Emails: 4 (1 used, 0 superseded, 3 unreadable)
+
+    {long_hall(4, 4)}
+
+    Unreadable emails
+      {label(1)}: {misplaced}
+        > (closed)
+      {label(2)}: {misplaced}
+        > east wing (CLOSED)
+      {label(3)}: {misplaced}
+        > The home run is (closed) now.
+    """
+  expect_report(emails, "{report}\n\n{long_hall_plan(4)}", "--plan")
+  expect_report(emails, report)
+}
+
+test "a mark in a circuit's name doesn't make a second circuit" with scenarios {
+  emails = [
+    email(hall(3, 140)),
+    correction(hall(3, 140).replace("Circuit: 3", "Circuit: 3 (closed)")),
+  ]
+  second = "email 2 (al@example.com, 2026-12-15 15:00 UTC)"
+  report = """
+    Emails: 2 (1 used, 0 superseded, 1 unreadable)
+
+    {long_hall(3, 1, "\n  May be out of date: {second} couldn't be read")}
+
+    Unreadable emails
+      {second}: {misplaced}
+        > Circuit: 3 (closed)
+
+    {long_hall_plan(3, ", may be out of date")}
+    """
+  expect_report(emails, report, "--plan")
+}
