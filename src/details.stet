@@ -2,6 +2,7 @@
 import unicode
 import ./conductors { Conductor }
 import ./drops { Run }
+import ./marks { has_mark }
 import ./run_lines { line_may_be_run, may_be_run, parse_run }
 
 pub data CircuitName { panel: Text, circuit: Text }
@@ -125,6 +126,13 @@ pub fn parse_circuit(lines: [Line], known: [Conductor]) -> Circuit fails Problem
     every line in lines {
       (if line.kind is :panel(name) { name == result.name.panel })
         and (if line.kind is :circuit(name) { name == result.name.circuit })
+    }
+  }
+
+  // No mark is left where a plan wouldn't see it.
+  claim if succeeds {
+    every line in lines {
+      if has_mark(line.text) { line.kind is :run(_) | :quoted }
     }
   }
 

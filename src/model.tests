@@ -79,6 +79,7 @@ type Ending =
   | joined_email
   | odd_separator
   | lone_load
+  | wrapped_mark
   | attached_email
 
 data Note {
@@ -120,13 +121,14 @@ fn message(note: Note) -> Text {
   ending = match note.ending {
     :nothing => ""
     :signature => "Thanks, Al"
-    :quoted_reply => "> Run: 900 ft, 12, cu, 9 A"
+    :quoted_reply => "> Run: 900 ft, 12, cu, 9 A\n> (closed)"
     :outlook_reply => "From: Pat\nSent: Monday\nRun: 900 ft, 12, cu, 9 A"
     :bad_run => bad_run
     :joined_runs => joined_runs
     :joined_email => "{joined_line}\nFrom: bo@y\nSubject: Hall\n\nRun: 900 ft, 12, cu, 9 A"
     :odd_separator => "\n{odd_separator}\nFrom: bo@y\nDate: 4 Jan 2027 09:00\nSubject: Hall\n\nHi"
     :lone_load => "Load: 15 A"
+    :wrapped_mark => "wing (Closed)"
     :attached_email => "--b\nContent-Type: message/rfc822\n\nFrom: bo@y\n\n{attached_run}\n--b--"
   }
 
@@ -161,6 +163,7 @@ fn Note.problem(self) -> Text? {
     :bad_run => "the length must be like 50 ft, with up to 2 decimals\n> {bad_run}"
     :joined_runs => "the name may hold another run, which needs a line of its own\n> {joined_runs}"
     :lone_load => "a load must be on its Run: line\n> Load: 15 A"
+    :wrapped_mark => "(closed) must be in a run's name, on its Run: line\n> wing (Closed)"
     else => if @legs.is_empty() { "no Run: line follows\n> Circuit: {@circuit}" } else { none }
   }
 }
