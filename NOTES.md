@@ -1,9 +1,6 @@
 # Notes
 
 ## Open questions
-- Should `(closed)` on a line below the last run make the email unreadable? A mail program that
-  wraps that run's line can put it there. Emails are read as before, so the mark is lost with no
-  warning, and a plan may pull that run.
 - Should a rest.txt that's uuencoded in an email's text be searched for runs? A .txt file is a text
   whatever its type, yet uuencoded files aren't searched. For now its name decides, so it's
   searched, since that loses no run.
@@ -35,6 +32,7 @@
 15. An email that follows a `From ` line, and has From and Date headers, is used, superseded or part
     of an unreadable one that's listed.
 16. Adding `(closed)` to the end of a run's name never changes whether its email is read.
+17. In a used email's text, every unquoted `(closed)` closes a run.
 
 ## Other rules
 - An undersized run is listed under a heading of its own, and doesn't put its circuit on the list to
@@ -114,8 +112,12 @@
 - "Thicker" goes by size alone, whatever resistance, ampacity or price the table gives.
 - A circuit that needs a plan and has over 40 runs says so, whether or not any wire would be enough.
   Closed runs count toward the 40.
-- Invisible characters inside `(closed)` don't count, but spaces do, so `( closed )` is no mark. Nor
-  is `(closed)` in a panel's or a circuit's name, or anywhere else outside a run's name.
+- Invisible characters inside `(closed)` don't count, but spaces do, so `( closed )` is no mark.
+- A mark on an unquoted line of the email's own text, other than a `Run:` line, makes the email
+  unreadable, with or without `--plan`. The first wrong line is shown, and one that's wrong in
+  another way too gets that other reason. A mark in the subject or an attachment is ignored.
+- The circuits that an unreadable email names are found without their marks, so
+  `Circuit: 3 (closed)` marks circuit 3 as possibly out of date.
 - A run's name is judged as if its marks weren't there, and is shown with them. So `10 A (closed)`
   is a second load, and `2AL1 (closed)` is a tag.
 - Plans are in the report's order. The first line for a circuit that may be out of date says so,

@@ -77,8 +77,9 @@ name:
     Run: 40 ft, 12 AWG, copper, 4 A, (closed)
 
 The parentheses are needed, so "closed office" is no mark. `4 A (closed)` lacks a comma and
-`0 A, home run, (closed)` has one too many, so either makes the email unreadable. Keep the mark on
-the run's own line, since one that wraps below the last run is missed with no warning. Only the
+`0 A, home run, (closed)` has one too many, so either makes the email unreadable. **So does a mark
+on any line but a `Run:` line,** unless it's quoted: one that has wrapped onto the next line, one in
+a sentence, or `Circuit: 3 (closed)`. A mark in the subject is missed with no warning. Only the
 email that's in use counts, so a correction has to give the marks again.
 
 ## What the office should know
@@ -171,8 +172,9 @@ About reading:
   or a `From ` line that cut it in two.
 - Its text has to name one panel and one circuit, and then give one or more runs that can all be
   read, with nothing else in between. Neither name, nor any other unquoted line, may look like a
-  run, and no `Load:` line may hold a figure. Any sign of a forward or a quote above the details
-  must have a `>` line between it and them.
+  run, and no `Load:` line may hold a figure. Only a `Run:` line or a quoted one may have
+  `(closed)`. Any sign of a forward or a quote above the details must have a `>` line between it and
+  them.
 - Every line that isn't blank is looked at, in order, until an Outlook quote begins.
 - An accepted email has one run for each `Run:` line, in the same order. The run's length, size,
   material, load and name each come from their own field, and its conductor is the table's one row
@@ -189,6 +191,8 @@ About reading:
   is accepted.
 - Whether a name or an unlabeled line looks like a run. That's a guess, whose rules are in
   [NOTES.md](NOTES.md), so a run that's written loosely enough there can still be missed.
+- That a mark on a `Run:` line is in the run's name or else refused, and never changes the verdict
+  on that name. Finding a mark on a line that isn't plain ASCII.
 - That each circuit that needs a plan is planned, from its own runs, and which of several equally
   cheap plans is shown. The feet and dollars listed for each conductor, reading prices, and adding
   `(incomplete)` to the total and `may be out of date` to a plan.

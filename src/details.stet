@@ -2,7 +2,7 @@
 import unicode
 import ./conductors { Conductor }
 import ./drops { Run }
-import ./marks { has_mark }
+import ./marks { has_mark, without_marks }
 import ./run_lines { line_may_be_run, may_be_run, parse_run }
 
 pub data CircuitName { panel: Text, circuit: Text }
@@ -29,6 +29,7 @@ pub data Line { text: Text, kind: Kind }
 pub type Kind = panel(Text) | circuit(Text) | run(Text) | load | quoted | prose
 
 fn Line.is_detail(self) -> Bool { @kind is :panel(_) | :circuit(_) | :run(_) }
+fn Line.has_stray_mark(self) -> Bool { @kind is not :run(_) | :quoted and has_mark(@text) }
 fn Line.problem(self, reason: Str) -> Problem { Problem { reason, line: @text } }
 
 // Returns the lines of an email's text, leaving out any earlier email that Outlook put below it.
@@ -101,8 +102,8 @@ fn kind_of(line: Str) -> Kind {
 }
 
 // Reads one Panel line, one Circuit line and the Run lines after them. Other text may come before
-// and after, unless it's a load or might be a run. It fails with any sign that the details are an
-// earlier email's, or else with the first line that's wrong.
+// and after, unless it's a load, might be a run or has a mark. It fails with any sign that the
+// details are an earlier email's, or else with the first line that's wrong.
 pub fn parse_circuit(lines: [Line], known: [Conductor]) -> Circuit fails Problem {
   // No Run line is skipped.
   claim if succeeds {
@@ -140,10 +141,11 @@ pub fn parse_circuit(lines: [Line], known: [Conductor]) -> Circuit fails Problem
   // there's no sign that the details are an earlier email's.
   claim succeeds
     == (lines.any(line => line.kind is :run(_)) and every at in 0..lines.size {
-      is_acceptable(lines, at, known) and not casts_doubt(lines, at)
+      is_acceptable(lines, at, known) and not (casts_doubt(lines, at) or lines[at].has_stray_mark())
     })
 
   no_details = "there are no Panel:, Circuit: or Run: lines"
+  no_runs = "no Run: line follows"
   first = lines.find_where(line => line.is_detail())
     else fail Problem { reason: no_details, line: lines.first()?.text }
   last = lines.find_last_where(line => line.is_detail()) else panic("there's a first")
@@ -166,6 +168,7 @@ pub fn parse_circuit(lines: [Line], known: [Conductor]) -> Circuit fails Problem
 
     // A line that's out of place would have ended the loop.
     invariant every done in 0..at { is_acceptable(lines, done, known) }
+    invariant every done in 0..at { not lines[done].has_stray_mark() }
 
     // Naming this line's verdict shows why a failure here is right.
     prove is_acceptable(lines, at, known) == match line.kind {
@@ -198,9 +201,15 @@ pub fn parse_circuit(lines: [Line], known: [Conductor]) -> Circuit fails Problem
       }
       :quoted | :prose => {}
     }
+
+    // Any other fault in the line is the reason that's given, even one that's only found below.
+    if line.has_stray_mark() {
+      if at == last and runs.is_empty() { fail line.problem(no_runs) }
+      fail line.problem("(closed) must be in a run's name, on its Run: line")
+    }
   }
 
-  if runs.is_empty() { fail lines[last].problem("no Run: line follows") }
+  if runs.is_empty() { fail lines[last].problem(no_runs) }
   (some(panel_name), some(circuit_name)) = (panel, circuit) else panic("both come before a run")
   Circuit { name: CircuitName { panel: panel_name, circuit: circuit_name }, runs }
 }
@@ -279,8 +288,8 @@ fn read_name(line: Line, name: Str, earlier: Text?) -> Text {
 pub fn circuits_named_in(lines: [Line]) -> List<CircuitName> {
   var names = List<CircuitName>(), panel: Text? = none, circuit: Text? = none
   for heading in headings_in(lines) {
-    if heading.panel is not none { panel = heading.panel }
-    if heading.circuit is not none { circuit = heading.circuit }
+    if heading.panel is some(name) { panel = without_marks(name) }
+    if heading.circuit is some(name) { circuit = without_marks(name) }
     (some(panel_name), some(circuit_name)) = (panel, circuit) else continue
     if names.is_empty() or panel_name.size + circuit_name.size <= max_further_name_bytes {
       names.push(CircuitName { panel: panel_name, circuit: circuit_name })
