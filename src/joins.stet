@@ -32,13 +32,13 @@ const quote_marks = ascii_set("> \t")
 // mime.Headers would also take in the lines of prose between them.
 fn header_at_start(text: [u8]) -> [u8] {
   var size = 0
-  for line in text.split_inclusive('\n') {
+  for line in text.split('\n') {
     is_folded = size > 0 and line.first() is some(' ' | '\t')
     if not (is_folded or is_field(line)) { break }
-    size += line.size
+    size += line.size + 1
   }
 
-  text[..size]
+  text.first_items(size)  // The last line may have no LF.
 }
 
 fn is_field(line: [u8]) -> Bool {

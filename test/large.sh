@@ -1,5 +1,6 @@
 #!/bin/sh
-# Runs the built program on very many emails, a very long chain and very deeply attached emails.
+# Runs the built program on very many emails, a very long chain, very deeply attached emails,
+# and an email with very many From lines.
 set -eu
 
 table=$(dirname "$0")/../example/conductors.csv
@@ -40,9 +41,10 @@ awk 'BEGIN {
 }' > mail
 expect_report 'Emails: 1 (0 used, 0 superseded, 1 unreadable)'
 
-# Each of these From lines has all the rest below it as a header, which mustn't be read every time.
+# What's below these From lines mustn't all be read for each of them, whether or not it's a header.
 awk 'BEGIN {
   print "From al@example.com Mon Jan  4 15:00:00 2027\nFrom: al@example.com\n"
+  for (n = 0; n < 300000; n++) print "From the roof"
   for (n = 0; n < 300000; n++) print " From the roof\nNote: " n
   print "From MAILER-DAEMON\nFrom: al@example.com\nDate: 5 Jan 2027 10:00"
 }' > mail
