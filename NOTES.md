@@ -4,6 +4,9 @@
 - Should a rest.txt that's uuencoded in an email's text be searched for runs? A .txt file is a text
   whatever its type, yet uuencoded files aren't searched. For now its name decides, so it's
   searched, since that loses no run.
+- Does rule 16 cover a `Run:` line that ends in a dated separator, like "hallFrom al@x Mon Jan 4
+  15:00:00 2027"? That's taken for a join, and not for a name, so the email is unreadable. With
+  `(closed)` after it the line no longer ends in a separator, and is read.
 
 ## Rules that must always hold
 1. A run's current is the sum of the loads at and beyond it.

@@ -64,9 +64,10 @@ units, and each run needs a line of its own. A load goes on its run's line, so o
 makes the email unreadable. A greeting, a signature and a quoted reply are ignored. A correction
 gives the whole circuit again, and the email that was sent last is used.
 
-A name may mention a length, a conductor or a load, but two of those look like another run, and make
-the email unreadable. A size like `#14` or `1/0` counts as a conductor. So `room #12` is read, but
-**`room #12 8 ft strips` is refused.** Write `room 12 8 ft strips`. `#101` is no wire size.
+A run's name may mention a length, a conductor or a load, but two of those look like another run,
+and make the email unreadable. A size like `#14` or `1/0` counts as a conductor. So `room #12` is
+read, but **`room #12 8 ft strips` is refused.** Write `room 12 8 ft strips`. `#101` is no wire
+size.
 
 ### Runs that are closed in
 If a run is already under the slab or behind drywall, put `(closed)` anywhere in its name, in any
@@ -78,9 +79,9 @@ name:
 
 The parentheses are needed, so "closed office" is no mark. `4 A (closed)` lacks a comma and
 `0 A, home run, (closed)` has one too many, so either makes the email unreadable. **So does a mark
-on any line but a `Run:` line,** unless it's quoted: one that has wrapped onto the next line, one in
-a sentence, or `Circuit: 3 (closed)`. A mark in the subject is missed with no warning. Only the
-email that's in use counts, so a correction has to give the marks again.
+on any unquoted line but a `Run:` line,** such as one that has wrapped onto the next line, one in a
+sentence, or `Circuit: 3 (closed)`. A mark in the subject or an attachment is missed with no
+warning. Only the email that's in use counts, so a correction has to give the marks again.
 
 ## What the office should know
 Save the foreman's own email, and not a forward of it, since old details that are sent again would
