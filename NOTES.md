@@ -1,12 +1,7 @@
 # Notes
 
 ## Open questions
-- Should a rest.txt that's uuencoded in an email's text be searched for runs? A .txt file is a text
-  whatever its type, yet uuencoded files aren't searched. For now its name decides, so it's
-  searched, since that loses no run.
-- Does rule 16 cover a `Run:` line that ends in a dated separator, like "hallFrom al@x Mon Jan 4
-  15:00:00 2027"? That's taken for a join, and not for a name, so the email is unreadable. With
-  `(closed)` after it the line no longer ends in a separator, and is read.
+There are none.
 
 ## Rules that must always hold
 1. A run's current is the sum of the loads at and beyond it.
@@ -15,10 +10,12 @@
 3. A circuit is on the list to fix exactly when the drop at some point on it exceeds the limit.
 4. The conductor suggested for a run carries its current, and no smaller one of that material in
    the table does.
-5. Every email in the file is used, superseded by a later one, or listed as unreadable.
+5. Every email in the file is used, superseded by a later one, or listed as unreadable, by itself or
+   with the one that it's joined to. That covers any email with From and Date headers below a
+   `From ` line, apart from the joins that README.md says can go unnoticed.
 6. A circuit is checked once, from the latest email about it that could be read.
-7. A circuit is never checked from part of an email: one run that can't be read makes the whole
-   email unreadable.
+7. One run that can't be read makes the whole email unreadable, so a circuit is never checked from
+   just the others.
 8. An email with a sign of a forward or a quote above its details never replaces another. A sign is
    a line that says "forwarded message", in any case, or has an email address in angle brackets,
    with no line that begins with > from there to the details.
@@ -27,15 +24,12 @@
 10. No allowed plan is cheaper than the one shown. In an allowed plan, each run keeps its wire or is
     pulled again in a thicker, priced conductor of the same material, and rules 9 and 12 hold.
 11. The total is the sum of the plans, and also of the wire and the labor, to the cent.
-12. No plan pulls a closed run, which is one with `(closed)` in its name, in any case, in the email
-    that's in use.
+12. In a used email's text, every unquoted mark, which is `(closed)` in any case, is in a run's
+    name, and no plan pulls that run. Adding a mark to the end of a run's name never changes whether
+    its email is read. That doesn't cover a `Run:` line that ends in a dated separator, which is a
+    join and not a name.
 13. "A closed run would have to be pulled" appears only if no plan is allowed, but one would be
     without the marks. "No priced wire is enough" appears only if none would be even then.
-14. A circuit with no closed run is planned as if there were no such thing as a mark.
-15. An email that follows a `From ` line, and has From and Date headers, is used, superseded or part
-    of an unreadable one that's listed.
-16. Adding `(closed)` to the end of a run's name never changes whether its email is read.
-17. In a used email's text, every unquoted `(closed)` closes a run.
 
 ## Other rules
 - An undersized run is listed under a heading of its own, and doesn't put its circuit on the list to
@@ -78,10 +72,10 @@
   unreadable if a text or an email that's attached to it has an unquoted `Run:` line. An attached
   email's own attachments are searched too, and a file whose name ends in .eml is taken for an
   email. Emails that are attached more than 100 deep count as damage.
-- An attached file is a text if its type says so, or if its name ends in .txt, in any case. Its
-  lines may end in CR alone, and in HTML they also end at a heading, a rule or any other block, but
-  not at a table's cell. Damaged or unknown encoding in an attached text or email makes the email
-  unreadable, ahead of any run in that file. In other files it doesn't matter.
+- An attached file is a text if its type says so, or if its name ends in .txt, in any case, even if
+  it's uuencoded. Its lines may end in CR alone, and in HTML they also end at a heading, a rule or
+  any other block, but not at a table's cell. Damaged or unknown encoding in an attached text or
+  email makes the email unreadable, ahead of any run in that file. In other files it doesn't matter.
 - An email that uses a conductor that isn't in the table is unreadable.
 - An email's date is its Date header, in UTC if that has no known zone, or the mailbox's date for it
   if there's no such header. One that can't be dated is unreadable. Of two with the same date, the
