@@ -1,0 +1,35 @@
+// The tables, circuits and emails that the tests share.
+
+pub const price_header = "size,material,ohms_per_kft,ampacity,price_per_ft\n"
+
+pub const price_rows = "14,copper,3.07,15,0.42\n12,copper,1.93,20,0.61\n10,copper,1.21,30,0.98\n"
+  + "8,copper,0.778,50,1.75\n6,copper,0.491,65,2.70\n4,copper,0.308,85,4.20\n"
+
+// Returns the details of a circuit in panel LP-1.
+pub fn circuit_lines(circuit: Int, runs: [Str]) -> Text {
+  "Panel: LP-1\nCircuit: {circuit}\n" + runs.map(run => "Run: {run}\n").join("")
+}
+
+// At 3% of 120 V, this circuit is within the limit at 40 ft, and over it at 140 ft.
+pub fn hall(circuit: Int, feet: Int, name: Str = "hall") -> Text {
+  circuit_lines(circuit, ["{feet} ft, 14 AWG, copper, 8 A, {name}"])
+}
+
+// Its sender and date are no email's, so a test can tell if they were used in place of the
+// header's.
+pub const separator = "From envelope@example.com Wed Jan  6 08:00:00 2027\n"
+
+// Returns the From and Date of an email that's sent at 15:00 UTC, on December 14, 15 or 16 of 2026.
+fn header_from(sender: Str, day: Int) -> Text {
+  weekday = ["Mon", "Tue", "Wed"][day - 14]
+  "From: A Foreman <{sender}@example.com>\nDate: {weekday}, {day} Dec 2026 10:00:00 -0500\n"
+}
+
+// Returns an email as it's saved in a mailbox. `fields` are more lines for its header.
+pub fn email(text: Str, day: Int = 14, sender: Str = "al", fields: Str = "") -> Text {
+  "{separator}{header_from(sender, day)}Subject: Hall\n{fields}\n{text}\n"
+}
+
+pub fn html_email(page: Str, day: Int = 14) -> Text {
+  email(page, day, fields: "Content-Type: text/html\n")
+}
