@@ -1,110 +1,55 @@
 // These tests run the real main on emails that could lose a run, a load or a mark, or be lost.
 import codec
-import server/scenarios { CommandResult, run_command, write_file }
-import ./main
-
-const wire = "size,material,ohms_per_kft,ampacity,price_per_ft\n14,copper,3.07,15,0.42\n"
-  + "12,copper,1.93,20,0.61\n10,copper,1.21,30,0.98\n8,copper,0.778,50,1.75\n"
-  + "6,copper,0.491,65,2.70\n4,copper,0.308,85,4.20\n"
-
-const monday = "From al@example.com Mon Dec 14 15:00:00 2026\nFrom: al@example.com\n"
-  + "Date: Mon, 14 Dec 2026 15:00:00 +0000\nSubject: Hall\n"
-
-const tuesday_separator = "From al@example.com Tue Dec 15 15:00:00 2026"
-
-fn hall(circuit: Int, feet: Int, name: Str = "hall") -> Text {
-  "Panel: LP-1\nCircuit: {circuit}\nRun: {feet} ft, 14 AWG, copper, 8 A, {name}\n"
+import server/scenarios
+import ./helpers/command {
+  Report, expect_report, label, long_hall, long_hall_to_fix, refused, short_hall,
 }
+import ./helpers/samples { email, hall, separator }
 
-fn email(body: Str) -> Text { "{monday}\n{body}\n" }
+const joined_reason = "another email may be joined to it on this line"
 
-fn correction(body: Str, separator: Str = tuesday_separator) -> Text {
-  "{separator}\nFrom: al@example.com\nDate: Tue, 15 Dec 2026 15:00:00 +0000\nSubject: Hall\n\n"
-    + "{body}\n"
-}
-
-// Each of these mailboxes has an unreadable email, so the exit code is 1.
-fn expect_report(emails: [Text], report: Str, options: Str = "") {
-  scenarios.run(main.main, autostart: false, () => {
-    write_file("table", wire)
-    write_file("mail", emails.join(""))
-    expect run_command("mail --table table --volts 120 --max-drop 3 {options}")
-      == CommandResult { exit_code: 1, stdout: "Allowed drop: 3% of 120 V\n{report}\n" }
+test "an email doesn't vanish below a separator of an unusual form" with scenarios {
+  (dated, undated) = ("From al@example.com 12/15/2026 3:00:00 PM", "From MAILER-DAEMON")
+  emails = [
+    email(hall(3, 40)),
+    email(hall(3, 140), day: 15).replace(separator.trim(), dated),
+    email(hall(5, 40)),
+    email(hall(7, 140), day: 15).replace(separator.trim(), undated),
+    email(hall(9, 40)),
+  ]
+  expect_report(emails, Report {
+    circuits: [short_hall(9, label(3))],
+    unreadable: [
+      refused(label(1), joined_reason, dated),
+      refused(label(2), joined_reason, undated),
+    ],
   })
 }
 
-fn label(number: Int) -> Text { "email {number} (al@example.com, 2026-12-14 15:00 UTC)" }
-
-// The report's section on `hall(circuit, 40)`.
-fn sound_hall(circuit: Int, email_number: Int) -> Text {
-  """
-    Panel LP-1, circuit {circuit}: drop within the limit
-      From {label(email_number)}
-      Run  Feeds  Length  Load  Current  Conductor      Smallest    Drop  Percent
-        1  hall    40 ft   8 A      8 A  14 AWG copper  14 AWG    1.97 V    1.64%
-    """
-}
-
-const other_lists = "Undersized runs\n  none\n\nSuperseded emails\n  none"
-const empty_lists = "Circuits to fix\n  none\n\n{other_lists}"
-
-test "an email doesn't vanish below a separator of an unusual form" with scenarios {
-  emails = [
-    email(hall(3, 40)),
-    correction(hall(3, 140), "From al@example.com 12/15/2026 3:00:00 PM"),
-    email(hall(5, 40)),
-    correction(hall(7, 140), "From MAILER-DAEMON"),
-    email(hall(9, 40)),
-  ]
-  report = """
-    Emails: 3 (1 used, 0 superseded, 2 unreadable)
-
-    {sound_hall(9, 3)}
-
-    {empty_lists}
-
-    Unreadable emails
-      {label(1)}: another email may be joined to it on this line
-        > From al@example.com 12/15/2026 3:00:00 PM
-      {label(2)}: another email may be joined to it on this line
-        > From MAILER-DAEMON
-    """
-  expect_report(emails, report)
-}
-
-test "an email doesn't vanish after a mailbox that ends in a quote's mark" with scenarios {
+test "an email doesn't vanish after a mailbox that ends in a quote's >" with scenarios {
   quote = "> From pat@example.com Mon Dec 14 12:00:00 2026\n> From: pat@example.com\n"
     + "> Date: Mon, 14 Dec 2026 12:00:00 +0000\n"
   outlook_quote = "From: Pat\nDate: Monday\nSubject: Hall\n\n{hall(7, 140)}"
   emails = [
     email("{hall(3, 40)}\n> Send me circuit 3.") + "> ",
-    correction(hall(3, 140)),
+    email(hall(3, 140), day: 15),
     email("{hall(5, 40)}\n{quote}"),
     email("From the panel outward:\n{hall(7, 40)}\n{outlook_quote}"),
   ]
-  report = """
-    Emails: 3 (2 used, 0 superseded, 1 unreadable)
-
-    {sound_hall(5, 2)}
-
-    {sound_hall(7, 3)}
-
-    {empty_lists}
-
-    Unreadable emails
-      {label(1)}: another email may be joined to it on this line
-        > > {tuesday_separator}
-    """
-  expect_report(emails, report)
+  expect_report(emails, Report {
+    circuits: [short_hall(5, label(2)), short_hall(7, label(3))],
+    unreadable: [refused(label(1), joined_reason, "> {separator.trim()}")],
+  })
 }
 
 const far_run = "Run: 100 ft, 14 AWG, copper, 6 A, far"
+const attached_reason = "this run is in an attachment, which isn't read"
 
 fn with_file(circuit: Int, content_type: Str, name: Str, base64: Str) -> Text {
-  "{monday}MIME-Version: 1.0\nContent-Type: multipart/mixed; boundary=b\n\n"
-    + "--b\nContent-Type: text/plain\n\n{hall(circuit, 40)}\n"
+  parts = "--b\nContent-Type: text/plain\n\n{hall(circuit, 40)}\n"
     + "--b\nContent-Type: {content_type}\nContent-Disposition: attachment; filename={name}\n"
-    + "Content-Transfer-Encoding: base64\n\n{base64}\n\n--b--\n\n"
+    + "Content-Transfer-Encoding: base64\n\n{base64}\n\n--b--\n"
+  email(parts, fields: "MIME-Version: 1.0\nContent-Type: multipart/mixed; boundary=b\n")
 }
 
 test "a run in a .txt file of no particular type isn't skipped" with scenarios {
@@ -114,22 +59,10 @@ test "a run in a .txt file of no particular type isn't skipped" with scenarios {
     with_file(3, "application/octet-stream", "gate.txt", codec.base64("Use the north gate.\n")),
     with_file(4, "image/jpeg", "box.jpg", "/9j/4AAQ"),
   ]
-  report = """
-    Emails: 4 (2 used, 0 superseded, 2 unreadable)
-
-    {sound_hall(3, 3)}
-
-    {sound_hall(4, 4)}
-
-    {empty_lists}
-
-    Unreadable emails
-      {label(1)}: this run is in an attachment, which isn't read
-        > {far_run}
-      {label(2)}: this run is in an attachment, which isn't read
-        > {far_run}
-    """
-  expect_report(emails, report)
+  expect_report(emails, Report {
+    circuits: [short_hall(3, label(3)), short_hall(4, label(4))],
+    unreadable: [1, 2].map(number => refused(label(number), attached_reason, far_run)),
+  })
 }
 
 test "an attached run isn't lost after a heading, a rule or a CR, or to damage" with scenarios {
@@ -140,21 +73,9 @@ test "an attached run isn't lost after a heading, a rule or a CR, or to damage" 
     with_file(3, "text/plain", "rest.txt", codec.base64("The rest\r{far_run}\r")),
     with_file(4, "text/plain", "rest.txt", "{whole[..3]}{whole[4..]}"),
   ]
-  report = """
-    Emails: 4 (0 used, 0 superseded, 4 unreadable)
-
-    {empty_lists}
-
-    Unreadable emails
-      {label(1)}: this run is in an attachment, which isn't read
-        > {far_run}
-      {label(2)}: this run is in an attachment, which isn't read
-        > {far_run}
-      {label(3)}: this run is in an attachment, which isn't read
-        > {far_run}
-      {label(4)}: a part's Base64, quoted-printable or uuencode is damaged
-    """
-  expect_report(emails, report)
+  found = [1, 2, 3].map(number => refused(label(number), attached_reason, far_run))
+  damaged = refused(label(4), "a part's Base64, quoted-printable or uuencode is damaged")
+  expect_report(emails, Report { unreadable: found + [damaged] })
 }
 
 test "a second run in a name isn't skipped if its size is like #14 or 1/0" with scenarios {
@@ -165,30 +86,28 @@ test "a second run in a name isn't skipped if its size is like #14 or 1/0" with 
     email(hall(4, 40, "room #12")),
     email(hall(5, 40, "room #101 8 ft strips")),
   ]
-  report = """
-    Emails: 5 (2 used, 0 superseded, 3 unreadable)
-
+  fourth = """
     Panel LP-1, circuit 4: drop within the limit
       From {label(4)}
       Run  Feeds     Length  Load  Current  Conductor      Smallest    Drop  Percent
         1  room #12   40 ft   8 A      8 A  14 AWG copper  14 AWG    1.97 V    1.64%
-
+    """
+  fifth = """
     Panel LP-1, circuit 5: drop within the limit
       From {label(5)}
       Run  Feeds                  Length  Load  Current  Conductor      Smallest    Drop  Percent
         1  room #101 8 ft strips   40 ft   8 A      8 A  14 AWG copper  14 AWG    1.97 V    1.64%
-
-    {empty_lists}
-
-    Unreadable emails
-      {label(1)}: the name may hold another run, which needs a line of its own
-        > Run: 40 ft, 14 AWG, copper, 8 A, hall then 100 ft of #14 to the far light
-      {label(2)}: the name may hold another run, which needs a line of its own
-        > Run: 40 ft, 14 AWG, copper, 8 A, hall then #14 to a 10 A heater
-      {label(3)}: the name may hold another run, which needs a line of its own
-        > Run: 40 ft, 14 AWG, copper, 8 A, hall then 100 ft of 1/0
     """
-  expect_report(emails, report)
+  reason = "the name may hold another run, which needs a line of its own"
+  run = "Run: 40 ft, 14 AWG, copper, 8 A"
+  expect_report(emails, Report {
+    circuits: [fourth, fifth],
+    unreadable: [
+      refused(label(1), reason, "{run}, hall then 100 ft of #14 to the far light"),
+      refused(label(2), reason, "{run}, hall then #14 to a 10 A heater"),
+      refused(label(3), reason, "{run}, hall then 100 ft of 1/0"),
+    ],
+  })
 }
 
 test "a mark neither hides a second load nor spoils a tag" with scenarios {
@@ -198,31 +117,19 @@ test "a mark neither hides a second load nor spoils a tag" with scenarios {
     email(hall(3, 140, "2AL1 (closed)")),
     email(hall(4, 140, "10 A heater (closed)")),
   ]
-  report = """
-    Emails: 4 (2 used, 0 superseded, 2 unreadable)
-
+  third = """
     Panel LP-1, circuit 3: OVER THE LIMIT
       From {label(3)}
       Run  Feeds          Length  Load  Current  Conductor      Smallest    Drop  Percent
         1  2AL1 (closed)  140 ft   8 A      8 A  14 AWG copper  14 AWG    6.88 V    5.74%  over
-
+    """
+  fourth = """
     Panel LP-1, circuit 4: OVER THE LIMIT
       From {label(4)}
       Run  Feeds                 Length  Load  Current  Conductor      Smallest    Drop  Percent
         1  10 A heater (closed)  140 ft   8 A      8 A  14 AWG copper  14 AWG    6.88 V    5.74%  over
-
-    Circuits to fix
-      Panel LP-1, circuit 3: over the limit from run 1, reaching 6.88 V (5.74%)
-      Panel LP-1, circuit 4: over the limit from run 1, reaching 6.88 V (5.74%)
-
-    {other_lists}
-
-    Unreadable emails
-      {label(1)}: a run has one load, so add these together
-        > Run: 140 ft, 14 AWG, copper, 8 A, 10 A (closed)
-      {label(2)}: a run has one load, so add these together
-        > Run: 140 ft, 14 AWG, copper, 8 A, (Closed) 10 A + 4 A
-
+    """
+  plans = """
     Plans
       Panel LP-1, circuit 3: no plan, since a closed run would have to be pulled
       Panel LP-1, circuit 4: no plan, since a closed run would have to be pulled
@@ -231,25 +138,19 @@ test "a mark neither hides a second load nor spoils a tag" with scenarios {
       Labor: $0.00
       Total: $0.00 (incomplete)
     """
-  expect_report(emails, report, "--plan")
+  reason = "a run has one load, so add these together"
+  expect_report(emails, Report {
+    circuits: [third, fourth],
+    to_fix: [long_hall_to_fix(3), long_hall_to_fix(4)],
+    unreadable: [
+      refused(label(1), reason, "Run: 140 ft, 14 AWG, copper, 8 A, 10 A (closed)"),
+      refused(label(2), reason, "Run: 140 ft, 14 AWG, copper, 8 A, (Closed) 10 A + 4 A"),
+    ],
+    plans,
+  })
 }
 
 const misplaced = "(closed) must be in a run's name, on its Run: line"
-
-// The report's sections on `hall(circuit, 140)`, with this warning below the circuit's heading.
-fn long_hall(circuit: Int, email_number: Int, warning: Str = "") -> Text {
-  """
-    Panel LP-1, circuit {circuit}: OVER THE LIMIT
-      From {label(email_number)}{warning}
-      Run  Feeds  Length  Load  Current  Conductor      Smallest    Drop  Percent
-        1  hall   140 ft   8 A      8 A  14 AWG copper  14 AWG    6.88 V    5.74%  over
-
-    Circuits to fix
-      Panel LP-1, circuit {circuit}: over the limit from run 1, reaching 6.88 V (5.74%)
-
-    {other_lists}
-    """
-}
 
 fn long_hall_plan(circuit: Int, warning: Str = "") -> Text {
   """
@@ -273,39 +174,27 @@ test "a mark that's off its run's line isn't lost, unless it's quoted" with scen
       "{hall(4, 140)}\n> Write (closed) if it is.\n\nFrom: Pat\nSent: Monday\n\nIs it (closed)?\n"
     ),
   ]
-  report = """
-    Emails: 4 (1 used, 0 superseded, 3 unreadable)
+  report = Report {
+    circuits: [long_hall(4, label(4))],
+    to_fix: [long_hall_to_fix(4)],
+    unreadable: [
+      refused(label(1), misplaced, "(closed)"),
+      refused(label(2), misplaced, "east wing (CLOSED)"),
+      refused(label(3), misplaced, "The home run is (closed) now."),
+    ],
+  }
 
-    {long_hall(4, 4)}
-
-    Unreadable emails
-      {label(1)}: {misplaced}
-        > (closed)
-      {label(2)}: {misplaced}
-        > east wing (CLOSED)
-      {label(3)}: {misplaced}
-        > The home run is (closed) now.
-    """
-  expect_report(emails, "{report}\n\n{long_hall_plan(4)}", "--plan")
+  expect_report(emails, Report { ..report, plans: long_hall_plan(4) })
   expect_report(emails, report)
 }
 
 test "a mark in a circuit's name doesn't make a second circuit" with scenarios {
-  emails = [
-    email(hall(3, 140)),
-    correction(hall(3, 140).replace("Circuit: 3", "Circuit: 3 (closed)")),
-  ]
-  second = "email 2 (al@example.com, 2026-12-15 15:00 UTC)"
-  report = """
-    Emails: 2 (1 used, 0 superseded, 1 unreadable)
-
-    {long_hall(3, 1, "\n  May be out of date: {second} couldn't be read")}
-
-    Unreadable emails
-      {second}: {misplaced}
-        > Circuit: 3 (closed)
-
-    {long_hall_plan(3, ", may be out of date")}
-    """
-  expect_report(emails, report, "--plan")
+  correction = email(hall(3, 140).replace("Circuit: 3", "Circuit: 3 (closed)"), day: 15)
+  second = label(2, day: 15)
+  expect_report([email(hall(3, 140)), correction], Report {
+    circuits: [long_hall(3, label(1), unread: second)],
+    to_fix: [long_hall_to_fix(3)],
+    unreadable: [refused(second, misplaced, "Circuit: 3 (closed)")],
+    plans: long_hall_plan(3, ", may be out of date"),
+  })
 }
