@@ -6,7 +6,7 @@ import ./helpers/command {
   Report, expect_report, label, long_hall, long_hall_to_fix, refused, replaced, run_on, short_hall,
   usual_limit, with_files,
 }
-import ./helpers/samples { circuit_lines, email, hall, html_email, separator }
+import ./helpers/samples { circuit_email, email, hall, html_email, separator }
 
 const example_table: [u8] = embed "../example/conductors.csv"
 const example_mailbox: [u8] = embed "../example/foremen.mbox"
@@ -27,14 +27,14 @@ test "the example gives its report" with scenarios {
 }
 
 test "a drop at the limit passes, and the least bit more doesn't" with scenarios {
-  at_limit = run_on(email(circuit_lines(1, ["90 ft, 10, al, 10 A"])), table: example_table)
+  at_limit = run_on(circuit_email(1, ["90 ft, 10, al, 10 A"]), table: example_table)
   expect at_limit.exit_code == 0 and at_limit.stdout.contains("3.60 V    3.00%\n")
-  over = run_on(email(circuit_lines(1, ["90.01 ft, 10, al, 10 A"])), table: example_table)
+  over = run_on(circuit_email(1, ["90.01 ft, 10, al, 10 A"]), table: example_table)
   expect over.exit_code == 1 and over.stdout.contains("3.61 V    3.01%  over\n")
 }
 
 test "an undersized run is listed by itself" with scenarios {
-  result = run_on(email(circuit_lines(1, ["1 ft, 14, cu, 150.5 A"])), table: example_table)
+  result = run_on(circuit_email(1, ["1 ft, 14, cu, 150.5 A"]), table: example_table)
   expect result.exit_code == 1 and result.stdout.contains("none in table")
   expect result.stdout.contains(
     "Circuits to fix\n  none\n\nUndersized runs\n"
@@ -45,7 +45,7 @@ test "an undersized run is listed by itself" with scenarios {
 test "an unreadable correction is listed, and noted on its circuit" with scenarios {
   run = "900 ft, 13, cu, 1 A"
   reason = "the table has no conductor of that size and material"
-  expect_report([email(hall(1, 40)), email(circuit_lines(1, [run]))], Report {
+  expect_report([email(hall(1, 40)), circuit_email(1, [run])], Report {
     circuits: [short_hall(1, label(1), unread: label(2))],
     unreadable: [refused(label(2), reason, "Run: {run}")],
   })
@@ -87,7 +87,7 @@ test "an unreadable email marks just the circuits that it names" (named: List<Na
 test "two runs on one line make an email unreadable" with scenarios {
   runs = "50 ft, 12, cu, 5 A, lights Run: 200 ft 14 cu 10 A"
   reason = "the name may hold another run, which needs a line of its own"
-  expect_report([email(circuit_lines(1, [runs]))], Report {
+  expect_report([circuit_email(1, [runs])], Report {
     unreadable: [refused(label(1), reason, "Run: {runs}")],
   })
 }

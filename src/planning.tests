@@ -1,39 +1,10 @@
 // These tests run the real main with --plan, on a simulated machine.
-import server/scenarios { CommandResult, run_command, write_file }
-import ./main
-
-const usual = "mail --table table --volts 120 --max-drop 3"
-const header = "size,material,ohms_per_kft,ampacity,price_per_ft\n"
-
-const copper_rows = "14,copper,3.07,15,0.42\n12,copper,1.93,20,0.61\n10,copper,1.21,30,0.98\n"
-  + "8,copper,0.778,50,1.75\n6,copper,0.491,65,2.70\n4,copper,0.308,85,4.20\n"
-
-fn email(circuit: Int, runs: [Str], day: Int = 14) -> Text {
-  "From al@example.com\nDate: {day} Dec 2026 15:00 +0000\n\nPanel: LP-1\nCircuit: {circuit}\n"
-    + runs.map(run => "Run: {run}\n").join("")
-    + "\n"
-}
-
-fn with_job(rows: Str, mailbox: Str, scene: fn()) {
-  scenarios.run(main.main, autostart: false, () => {
-    write_file("table", header + rows)
-    write_file("mail", mailbox)
-    scene()
-  })
-}
-
-// The report and the exit code are the same as without --plan, and these sections follow.
-fn expect_plans(rows: Str, mailbox: Str, options: Str, exit_code: u8, sections: Str) {
-  with_job(rows, mailbox, () => {
-    plain = run_command(usual)
-    expect plain.exit_code == exit_code
-    expect run_command("{usual} {options}")
-      == CommandResult { exit_code, stdout: "{plain.stdout}\n{sections}\n" }
-  })
-}
+import server/scenarios
+import ./helpers/command { expect_plans, run_on }
+import ./helpers/samples { circuit_email, price_header, round_rows }
 
 test "a circuit is planned if some priced wire is enough" with scenarios {
-  mailbox = email(14, ["900 ft, 10 AWG, copper, 24 A, gate heater"]) + email(12, [
+  mailbox = circuit_email(14, ["900 ft, 10 AWG, copper, 24 A, gate heater"]) + circuit_email(12, [
     "50 ft, 12 AWG, copper, 0 A, junction box",
     "30 ft, 14 AWG, copper, 6 A, bench",
     "45 ft, 14 AWG, copper, 10 A, saw",
@@ -52,13 +23,13 @@ test "a circuit is planned if some priced wire is enough" with scenarios {
       Labor: $135.00
       Total: $296.00 (incomplete)
     """
-  expect_plans(copper_rows, mailbox, "--plan --labor 45", 1, sections)
+  expect_plans(mailbox, "--plan --labor 45", 1, sections)
 }
 
 fn corrected_job() -> Text {
-  email(3, ["140 ft, 14 AWG, copper, 8 A"])
-    + email(3, ["140 ft, 10 AWG, copper, 8 A"], day: 15)
-    + email(5, ["45 ft, 12, cu, 0 A", "40 ft, 12, cu, 0 A", "35 ft, 12, cu, 12 A, copier"])
+  circuit_email(3, ["140 ft, 14 AWG, copper, 8 A"])
+    + circuit_email(3, ["140 ft, 10 AWG, copper, 8 A"], day: 15)
+    + circuit_email(5, ["45 ft, 12, cu, 0 A", "40 ft, 12, cu, 0 A", "35 ft, 12, cu, 12 A, copier"])
 }
 
 test "a superseded email isn't planned, and labor is 0 if it's left out" with scenarios {
@@ -74,7 +45,7 @@ test "a superseded email isn't planned, and labor is 0 if it's left out" with sc
       Labor: $0.00
       Total: $117.60
     """
-  expect_plans(copper_rows, corrected_job(), each("--plan", "--labor 0 --plan"), 1, sections)
+  expect_plans(corrected_job(), each("--plan", "--labor 0 --plan"), 1, sections)
 }
 
 test "with labor, it's cheaper to pull fewer runs in thicker wire" with scenarios {
@@ -89,16 +60,16 @@ test "with labor, it's cheaper to pull fewer runs in thicker wire" with scenario
       Labor: $121.00
       Total: $252.25
     """
-  expect_plans(copper_rows, corrected_job(), "--plan --labor 60.5", 1, sections)
+  expect_plans(corrected_job(), "--plan --labor 60.5", 1, sections)
 }
 
 test "undersized runs are pulled again in a wire that has a price" with scenarios {
   rows = "2/0,aluminum,0.159,135,3.125\n1/0,aluminum,0.201,120,\n2,aluminum,0.319,90,1.8\n"
     + "8,copper,0.778,50,1.75\n10,copper,1.21,30,0.981\n12,copper,1.93,20,\n"
     + "14,copper,3.07,15,0.42\n"
-  mailbox = email(1, ["20 ft, 2 AWG, aluminum, 100 A, kiln"])
-    + email(2, ["10.5 ft, 14, cu, 0 A", "10.5 ft, 14, cu, 10 A", "5 ft, 12, cu, 8 A"])
-    + email(10, ["12 ft, 10 AWG, copper, 40 A, range"])
+  mailbox = circuit_email(1, ["20 ft, 2 AWG, aluminum, 100 A, kiln"])
+    + circuit_email(2, ["10.5 ft, 14, cu, 0 A", "10.5 ft, 14, cu, 10 A", "5 ft, 12, cu, 8 A"])
+    + circuit_email(10, ["12 ft, 10 AWG, copper, 40 A, range"])
   sections = """
     Plans
       Panel LP-1, circuit 1: $107.50, leaving 0.64 V (0.53%)
@@ -116,15 +87,14 @@ test "undersized runs are pulled again in a wire that has a price" with scenario
       Labor: $180.00
       Total: $284.12
     """
-  expect_plans(rows, mailbox, "--plan --labor 45", 1, sections)
+  expect_plans(mailbox, "--plan --labor 45", 1, sections, rows)
 }
 
 test "ties go to fewer runs, then to less drop, then to thinner wire further out" with scenarios {
-  rows = "14,copper,3,15,0.5\n12,copper,2,20,1\n10,copper,1,30,2\n8,copper,0.5,50,4\n"
-  mailbox = email(1, ["30 ft, 12, cu, 0 A", "30 ft, 12, cu, 0 A", "60 ft, 12, cu, 10 A"])
-    + email(2, ["50 ft, 12, cu, 4 A", "50 ft, 12, cu, 8 A"])
-    + email(3, ["50 ft, 12, cu, 0 A", "50 ft, 12, cu, 10 A"])
-    + email(4, ["0 ft, 14, cu, 18 A"])
+  mailbox = circuit_email(1, ["30 ft, 12, cu, 0 A", "30 ft, 12, cu, 0 A", "60 ft, 12, cu, 10 A"])
+    + circuit_email(2, ["50 ft, 12, cu, 4 A", "50 ft, 12, cu, 8 A"])
+    + circuit_email(3, ["50 ft, 12, cu, 0 A", "50 ft, 12, cu, 10 A"])
+    + circuit_email(4, ["0 ft, 14, cu, 18 A"])
   sections = """
     Plans
       Panel LP-1, circuit 1: $120.00, leaving 3.60 V (3.00%)
@@ -142,7 +112,7 @@ test "ties go to fewer runs, then to less drop, then to thinner wire further out
       Labor: $0.00
       Total: $320.00
     """
-  expect_plans(rows, mailbox, "--plan", 1, sections)
+  expect_plans(mailbox, "--plan", 1, sections, round_rows)
 }
 
 test "a job with nothing to fix has no plans" with scenarios {
@@ -154,7 +124,7 @@ test "a job with nothing to fix has no plans" with scenarios {
       Labor: $0.00
       Total: $0.00
     """
-  expect_plans(copper_rows, email(3, ["40 ft, 12, cu, 8 A"]), "--plan --labor 45", 0, sections)
+  expect_plans(circuit_email(3, ["40 ft, 12, cu, 8 A"]), "--plan --labor 45", 0, sections)
 }
 
 test "40 runs are planned, even if they may be out of date, and 41 aren't" with scenarios {
@@ -166,9 +136,9 @@ test "40 runs are planned, even if they may be out of date, and 41 aren't" with 
   amps = loads.words().list()
   var runs = List<Text>()
   for at, feet in lengths.words().list() { runs.push("{feet} ft, 12, cu, {amps[at]} A") }
-  mailbox = email(7, runs[..40].map(run => run[..]))
-    + email(9, runs.map(run => run[..]))
-    + email(7, ["about 60 ft, 12 AWG, copper, 8 A"], day: 15)
+  mailbox = circuit_email(7, runs[..40].map(run => run[..]))
+    + circuit_email(9, runs.map(run => run[..]))
+    + circuit_email(7, ["about 60 ft, 12 AWG, copper, 8 A"], day: 15)
   sections = """
     Plans
       Panel LP-1, circuit 7: $2089.30, leaving 3.60 V (3.00%), may be out of date
@@ -209,12 +179,12 @@ test "40 runs are planned, even if they may be out of date, and 41 aren't" with 
       Labor: $580.00
       Total: $2089.30 (incomplete)
     """
-  expect_plans(copper_rows, mailbox, "--plan --labor 20", 1, sections)
+  expect_plans(mailbox, "--plan --labor 20", 1, sections)
 }
 
 fn office(circuit: Int, home_run: Str, day: Int = 14) -> Text {
   first = "60 ft, 12 AWG, copper, 0 A, {home_run}"
-  email(circuit, [first, "40 ft, 12, cu, 4 A, desks", "30 ft, 12, cu, 6 A, copier"], day)
+  circuit_email(circuit, [first, "40 ft, 12, cu, 4 A, desks", "30 ft, 12, cu, 6 A, copier"], day)
 }
 
 test "a closed run keeps its wire, and the others make up for it" with scenarios {
@@ -240,21 +210,21 @@ test "a closed run keeps its wire, and the others make up for it" with scenarios
       Labor: $90.00
       Total: $303.00
     """
-  expect_plans(copper_rows, mailbox, "--plan --labor 45", 1, sections)
+  expect_plans(mailbox, "--plan --labor 45", 1, sections)
 }
 
 test "the report shows a mark as part of the run's name" with scenarios {
-  with_job(copper_rows, office(2, "home run (closed)"), () => {
-    expect run_command(usual).stdout.contains(
-      "\n    1  home run (closed)   60 ft   0 A     10 A  12 AWG copper  14 AWG    2.32 V    1.93%\n"
-    )
-  })
+  expect run_on(office(2, "home run (closed)")).stdout.contains(
+    "\n    1  home run (closed)   60 ft   0 A     10 A  12 AWG copper  14 AWG    2.32 V    1.93%\n"
+  )
 }
 
 test "a closed run may lose its place in a tie, and needs no plan if it's sound" with scenarios {
-  rows = "14,copper,3,15,0.5\n12,copper,2,20,1\n10,copper,1,30,2\n8,copper,0.5,50,4\n"
-  mailbox = email(1, ["30 ft, 12, cu, 0 A", "30 ft, 12, cu, 0 A", "60 ft, 12, cu, 10 A, (closed)"])
-    + email(2, ["40 ft, 12, cu, 8 A, (closed)"])
+  mailbox = circuit_email(1, [
+    "30 ft, 12, cu, 0 A",
+    "30 ft, 12, cu, 0 A",
+    "60 ft, 12, cu, 10 A, (closed)",
+  ]) + circuit_email(2, ["40 ft, 12, cu, 8 A, (closed)"])
   sections = """
     Plans
       Panel LP-1, circuit 1: $120.00, leaving 3.60 V (3.00%)
@@ -266,17 +236,17 @@ test "a closed run may lose its place in a tie, and needs no plan if it's sound"
       Labor: $0.00
       Total: $120.00
     """
-  expect_plans(rows, mailbox, "--plan", 1, sections)
+  expect_plans(mailbox, "--plan", 1, sections, round_rows)
 }
 
 test "a closed run is blamed only if there would be a plan without the marks" with scenarios {
-  mailbox = email(12, [
+  mailbox = circuit_email(12, [
     "50 ft, 12 AWG, copper, 0 A, junction box (closed)",
     "30 ft, 14 AWG, copper, 6 A, bench",
     "45 ft, 14 AWG, copper, 10 A, saw",
   ])
-    + email(14, ["900 ft, 10 AWG, copper, 24 A, gate heater (closed)"])
-    + email(16, ["20 ft, 10, cu, 0 A, slab (closed)", "10 ft, 14, cu, 18 A, kiln"])
+    + circuit_email(14, ["900 ft, 10 AWG, copper, 24 A, gate heater (closed)"])
+    + circuit_email(16, ["20 ft, 10, cu, 0 A, slab (closed)", "10 ft, 14, cu, 18 A, kiln"])
   sections = """
     Plans
       Panel LP-1, circuit 12: no plan, since a closed run would have to be pulled
@@ -289,15 +259,15 @@ test "a closed run is blamed only if there would be a plan without the marks" wi
       Labor: $45.00
       Total: $51.10 (incomplete)
     """
-  expect_plans(copper_rows, mailbox, "--plan --labor 45", 1, sections)
+  expect_plans(mailbox, "--plan --labor 45", 1, sections)
 }
 
 test "only the email that's in use says which runs are closed" with scenarios {
   mailbox = office(1, "home run (closed)")
     + office(1, "home run", day: 15)
-    + email(3, ["140 ft, 14 AWG, copper, 8 A, hall"])
-    + email(3, ["140 ft, 14 AWG, copper, 8 A, hall (closed)"], day: 15)
-    + email(3, ["about 60 ft, 12 AWG, copper, 8 A"], day: 16)
+    + circuit_email(3, ["140 ft, 14 AWG, copper, 8 A, hall"])
+    + circuit_email(3, ["140 ft, 14 AWG, copper, 8 A, hall (closed)"], day: 15)
+    + circuit_email(3, ["about 60 ft, 12 AWG, copper, 8 A"], day: 16)
   sections = """
     Plans
       Panel LP-1, circuit 1: $88.20, leaving 3.44 V (2.86%)
@@ -310,7 +280,7 @@ test "only the email that's in use says which runs are closed" with scenarios {
       Labor: $0.00
       Total: $88.20 (incomplete)
     """
-  expect_plans(copper_rows, mailbox, "--plan", 1, sections)
+  expect_plans(mailbox, "--plan", 1, sections)
 }
 
 test "closed runs count toward the 40" with scenarios {
@@ -326,48 +296,41 @@ test "closed runs count toward the 40" with scenarios {
       Labor: $0.00
       Total: $0.00 (incomplete)
     """
-  expect_plans(copper_rows, email(9, runs), "--plan --labor 20", 1, sections)
+  expect_plans(circuit_email(9, runs), "--plan --labor 20", 1, sections)
 }
 
 test "a job's total doesn't overflow" with scenarios {
   rows = "14,cu,3,15,\n12,cu,0.000001,20,9223372036854775.807\n"
   runs = List.filled(40, "90000000000000000 ft, 14, cu, 0 A")
   mailbox = List.filled_by(60, circuit => {
-    email(circuit, runs[1..] + ["90000000000000000 ft, 14, cu, 16 A"])
+    circuit_email(circuit, runs[1..] + ["90000000000000000 ft, 14, cu, 16 A"])
   })
 
-  with_job(rows, mailbox.join(""), () => {
-    result = run_command("mail --table table --volts 90000000000000000 --max-drop 3 --plan")
-    dollars = "$1992248359960631574312000000000000000.00"
-    expect result.stdout.ends_with(
-      "  12 AWG copper: 216000000000000000000 ft, {dollars}\n  Labor: $0.00\n  Total: {dollars}\n"
-    )
-  })
+  limit = "--volts 90000000000000000 --max-drop 3"
+  dollars = "$1992248359960631574312000000000000000.00"
+  expect run_on(mailbox.join(""), "--plan", price_header + rows, limit).stdout.ends_with(
+    "  12 AWG copper: 216000000000000000000 ft, {dollars}\n  Labor: $0.00\n  Total: {dollars}\n"
+  )
 }
 
 test "a circuit with no plan is marked if it may be out of date" with scenarios {
-  mailbox = email(1, ["900 ft, 10, cu, 24 A"]) + email(1, ["?"], day: 15)
-  with_job(copper_rows, mailbox, () => {
-    expect run_command("{usual} --plan").stdout
-      .contains("circuit 1: no plan, since no priced wire is enough, may be out of date\n")
-  })
+  mailbox = circuit_email(1, ["900 ft, 10, cu, 24 A"]) + circuit_email(1, ["?"], day: 15)
+  expect run_on(mailbox, "--plan").stdout
+    .contains("circuit 1: no plan, since no priced wire is enough, may be out of date\n")
 }
 
 test "a circuit of over 40 runs that's sound isn't mentioned" with scenarios {
-  with_job(copper_rows, email(1, List.filled(41, "1 ft, 12, cu, 0.1 A")), () => {
-    result = run_command("{usual} --plan")
-    expect result.exit_code == 0 and result.stdout.contains("\nPlans\n  none\n")
-  })
+  result = run_on(circuit_email(1, List.filled(41, "1 ft, 12, cu, 0.1 A")), "--plan")
+  expect result.exit_code == 0 and result.stdout.contains("\nPlans\n  none\n")
 }
 
 test "a missing column or a bad price refuses the table, but only with --plan" with scenarios {
-  text = each("size,material,ohms_per_kft,ampacity\n12,cu,1.93,20\n", "{header}12,cu,1.93,20,0\n")
-  with_job("", email(3, ["40 ft, 12 AWG, copper, 8 A"]), () => {
-    write_file("table", text)
-    expect run_command(usual).exit_code == 0
-    result = run_command("{usual} --plan")
-    expect result.exit_code == 2 and result.stdout == "" and result.stderr.contains("price_per_ft")
-  })
+  table =
+    each("size,material,ohms_per_kft,ampacity\n12,cu,1.93,20\n", "{price_header}12,cu,1.93,20,0\n")
+  mailbox = circuit_email(3, ["40 ft, 12 AWG, copper, 8 A"])
+  expect run_on(mailbox, "", table).exit_code == 0
+  result = run_on(mailbox, "--plan", table)
+  expect result.exit_code == 2 and result.stdout == "" and result.stderr.contains("price_per_ft")
 }
 
 test "the labor is checked, and needs --plan" with scenarios {
@@ -379,8 +342,6 @@ test "the labor is checked, and needs --plan" with scenarios {
     "--plan --labor $45",
     "--plan --labor",
   )
-  with_job(copper_rows, "", () => {
-    result = run_command("{usual} {options}")
-    expect result.exit_code == 2 and result.stdout == "" and result.stderr.contains("--labor")
-  })
+  result = run_on("", options)
+  expect result.exit_code == 2 and result.stdout == "" and result.stderr.contains("--labor")
 }

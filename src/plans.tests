@@ -1,12 +1,9 @@
+import ./helpers/samples { price_header, round_rows }
 import ./units { Load }
 
 const usual_limit = Limit { voltage: 120, percent: 3 }
 
-const usual_rows = "14,cu,3,15,0.5\n12,cu,2,20,1\n10,cu,1,30,2\n8,cu,0.5,50,4\n"
-
-fn table_of(rows: Str) -> List<Conductor> {
-  conductors.parse_table("size,material,ohms_per_kft,ampacity,price_per_ft\n{rows}", true)
-}
+fn table_of(rows: Str) -> List<Conductor> { conductors.parse_table(price_header + rows, true) }
 
 // Plans a circuit whose runs are all in the table's first conductor.
 fn plan_for(rows: Str, legs: [(Length, Load)], labor: Labor = 0) -> Outcome {
@@ -23,21 +20,21 @@ fn summary(outcome: Outcome) -> Text {
 }
 
 test "a plan may leave a drop that's at the limit, but no more" {
-  expect summary(plan_for(usual_rows, [(90, 10)])) == "12 AWG: 9000"
-  expect summary(plan_for(usual_rows, [(90.01, 10)])) == "10 AWG: 18002"
-  expect summary(plan_for(usual_rows, [(360, 10)])) == "8 AWG: 144000"
-  expect plan_for(usual_rows, [(360.01, 10)]) is :no_wire_is_enough
+  expect summary(plan_for(round_rows, [(90, 10)])) == "12 AWG: 9000"
+  expect summary(plan_for(round_rows, [(90.01, 10)])) == "10 AWG: 18002"
+  expect summary(plan_for(round_rows, [(360, 10)])) == "8 AWG: 144000"
+  expect plan_for(round_rows, [(360.01, 10)]) is :no_wire_is_enough
 }
 
 test "labor favors pulling fewer runs" {
-  expect summary(plan_for(usual_rows, [(50, 0), (40, 10)])) == "12 AWG, 12 AWG: 9000"
-  expect summary(plan_for(usual_rows, [(50, 0), (40, 10)], 10.01)) == "10 AWG, 14 AWG: 11001"
+  expect summary(plan_for(round_rows, [(50, 0), (40, 10)])) == "12 AWG, 12 AWG: 9000"
+  expect summary(plan_for(round_rows, [(50, 0), (40, 10)], 10.01)) == "10 AWG, 14 AWG: 11001"
 }
 
 test "an undersized run is pulled again, even if its drop is small" {
-  expect summary(plan_for(usual_rows, [(1, 5.001), (1, 15)])) == "10 AWG, 14 AWG: 200"
-  expect summary(plan_for(usual_rows, [(0, 20)], 45)) == "12 AWG: 4500"
-  expect plan_for(usual_rows, [(1, 50.001)]) is :no_wire_is_enough
+  expect summary(plan_for(round_rows, [(1, 5.001), (1, 15)])) == "10 AWG, 14 AWG: 200"
+  expect summary(plan_for(round_rows, [(0, 20)], 45)) == "12 AWG: 4500"
+  expect plan_for(round_rows, [(1, 50.001)]) is :no_wire_is_enough
 }
 
 test "each run's cost is rounded up to a cent" {
@@ -56,12 +53,12 @@ test "a thicker wire may be cheaper, or worse, and the table may be in any order
 }
 
 test "a circuit can have 40 runs, but no more" {
-  expect plan_for(usual_rows, List.filled(40, (Length(1), Load(0.5)))) is :planned(_)
-  expect plan_for(usual_rows, List.filled(41, (Length(1), Load(each(0.5, 99))))) is :too_many_runs
+  expect plan_for(round_rows, List.filled(40, (Length(1), Load(0.5)))) is :planned(_)
+  expect plan_for(round_rows, List.filled(41, (Length(1), Load(each(0.5, 99))))) is :too_many_runs
 }
 
 fn run_named(name: Str) -> Run {
-  Run { length: 1, conductor: table_of(usual_rows)[0], load: 1, name }
+  Run { length: 1, conductor: table_of(round_rows)[0], load: 1, name }
 }
 
 test "the mark may be anywhere in a name, in any case" {
@@ -77,7 +74,7 @@ test "the mark needs its parentheses, with nothing else in them" {
 }
 
 fn plan_with_first_closed(legs: [(Length, Load)]) -> Outcome {
-  known = table_of(usual_rows)
+  known = table_of(round_rows)
   var runs = legs.map(((length, load)) => Run { length, conductor: known[0], load })
   runs[0].name = "(closed)"
   plan(runs, known, usual_limit, 0)

@@ -3,7 +3,7 @@ import server/scenarios { CommandResult, run_command, write_file }
 import ../main
 import ./samples { price_header, price_rows }
 
-pub const price_table = price_header + price_rows
+const price_table = price_header + price_rows
 pub const usual_limit = "--volts 120 --max-drop 3"
 
 // Runs a scene on a machine that has these as the files "mail" and "table".
@@ -62,6 +62,14 @@ fn list(title: Str, items: [Text]) -> Text {
 pub fn expect_report(emails: [Text], report: Report) {
   expect run_on(emails.join(""), if report.plans is none { "" } else { "--plan" })
     == report.result()
+}
+
+// The report and the exit code are the same as without these options, and `plans` follows.
+pub fn expect_plans(mailbox: Str, options: Str, exit_code: u8, plans: Str, rows: Str = price_rows) {
+  plain = run_on(mailbox, "", price_header + rows)
+  expect plain.exit_code == exit_code
+  expect run_on(mailbox, options, price_header + rows)
+    == CommandResult { exit_code, stdout: "{plain.stdout}\n{plans}\n" }
 }
 
 // Returns what the report calls an email, given its place in the file.

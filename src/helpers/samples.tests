@@ -5,8 +5,11 @@ pub const price_header = "size,material,ohms_per_kft,ampacity,price_per_ft\n"
 pub const price_rows = "14,copper,3.07,15,0.42\n12,copper,1.93,20,0.61\n10,copper,1.21,30,0.98\n"
   + "8,copper,0.778,50,1.75\n6,copper,0.491,65,2.70\n4,copper,0.308,85,4.20\n"
 
+// With these figures, it's easy to make plans that tie, or that are just at the limit.
+pub const round_rows = "14,copper,3,15,0.5\n12,copper,2,20,1\n10,copper,1,30,2\n8,copper,0.5,50,4\n"
+
 // Returns the details of a circuit in panel LP-1.
-pub fn circuit_lines(circuit: Int, runs: [Str]) -> Text {
+fn circuit_lines(circuit: Int, runs: [Str]) -> Text {
   "Panel: LP-1\nCircuit: {circuit}\n" + runs.map(run => "Run: {run}\n").join("")
 }
 
@@ -28,6 +31,10 @@ fn header_from(sender: Str, day: Int) -> Text {
 // Returns an email as it's saved in a mailbox. `fields` are more lines for its header.
 pub fn email(text: Str, day: Int = 14, sender: Str = "al", fields: Str = "") -> Text {
   "{separator}{header_from(sender, day)}Subject: Hall\n{fields}\n{text}\n"
+}
+
+pub fn circuit_email(circuit: Int, runs: [Str], day: Int = 14) -> Text {
+  email(circuit_lines(circuit, runs), day)
 }
 
 pub fn html_email(page: Str, day: Int = 14) -> Text {
