@@ -1,36 +1,20 @@
-const copper_12 = Conductor { gauge: :awg(12), material: :copper, resistance: 1.93, ampacity: 20 }
-const names = "Panel: LP-1\nCircuit: 12\n"
-const run_line = "Run: 50 ft, 12, cu, 6 A\n"
-
-fn parse(text: Str) -> Circuit { parse_circuit(lines_of(text), [copper_12]) }
-
-fn circuit_with(run_count: Size) -> Circuit {
-  Circuit {
-    name: CircuitName { panel: "LP-1", circuit: "12" },
-    runs: List.filled(run_count, Run { length: 50, conductor: copper_12, load: 6 }),
-  }
-}
-
-fn problem_in(text: Str) -> Problem {
-  _ = parse(text) catch problem { return problem }
-  panic("the text was accepted")
-}
-
-fn refused_line(text: Str) -> Text? { problem_in(text).line }
+import ./helpers/readers { circuit_with, problem_in, read_text, refused_line }
+import ./helpers/samples { names, run_line }
 
 test "the details are found between a greeting and a signature" {
-  expect parse("Hi Pat,\n\n{names}{run_line}\n{run_line}Thanks, Al\n-- \nPhone: 555-0100\n")
+  expect read_text("Hi Pat,\n\n{names}{run_line}\n{run_line}Thanks, Al\n-- \nPhone: 555-0100\n")
     == circuit_with(2)
 }
 
 test "the runs keep the order of their lines" {
-  runs =
-    parse("{names}Run: 50 ft, 12, cu, 1 A\nRun: 9 ft, 12, cu, 3 A\nRun: 70 ft, 12, cu, 2 A").runs
+  runs = read_text(
+    "{names}Run: 50 ft, 12, cu, 1 A\nRun: 9 ft, 12, cu, 3 A\nRun: 70 ft, 12, cu, 2 A"
+  ).runs
   expect runs.map(run => "{run.length} {run.load}") == ["50.00 1.000", "9.00 3.000", "70.00 2.000"]
 }
 
 test "case, line endings and odd spaces don't matter" {
-  expect parse("\u{feff}CIRCUIT:12\r\n panel :\u{a0}LP-1 \r\n\trun: 50\u{a0}ft,  12, cu, 6 A")
+  expect read_text("\u{feff}CIRCUIT:12\r\n panel :\u{a0}LP-1 \r\n\trun: 50\u{a0}ft,  12, cu, 6 A")
     == circuit_with(1)
 }
 
@@ -39,7 +23,7 @@ test "the email that a reply quotes is left out" {
     "On Monday, Al wrote:\n> Panel: LP-1\n> Circuit: 12\n> {run_line}",
     "-----Original Message-----\nFrom: Al\nSent: Monday\n\n{names}{run_line}{run_line}",
   )
-  expect parse("{names}{run_line}\n{quote}") == circuit_with(1)
+  expect read_text("{names}{run_line}\n{quote}") == circuit_with(1)
 }
 
 test "a signature's dashes don't hide the runs below them" {
@@ -75,7 +59,7 @@ test "a run that's joined to the one before isn't lost" {
   first = "Run: 50 ft, 12, cu, 5 A{each("", ",", ", lights")}"
   second = "{each("Run: ", "")}200{each(" ft", "")}, 12, cu, 10{each(" A", "")}"
   joined = first + each(" ", "; ", "\r", "\u{2028}") + second.replace(", ", each(", ", " ", "/"))
-  expect parse("{names}{joined}") fails Problem { .. }
+  expect read_text("{names}{joined}") fails Problem { .. }
 }
 
 test "an email needs one panel, one circuit and a run" {
@@ -92,7 +76,7 @@ test "an email needs one panel, one circuit and a run" {
 test "no one mistyped character makes a run disappear" {
   var text = copy "{names}{run_line}{run_line}\nAl".bytes
   text[each(0..text.size)] = each(' ', '\n', ',', ':', 'x', '0')
-  circuit = parse(text.utf8_lossy()) catch _ { return }
+  circuit = read_text(text.utf8_lossy()) catch _ { return }
   expect circuit.runs.size == 2
 }
 
@@ -119,12 +103,12 @@ test "a reply reads the same whatever header it quotes" (between: [HeaderLine?; 
 }
 
 test "a From line that begins no quoted header hides nothing" {
-  expect parse("From: Al\nDate: Monday\n\n{names}{run_line}") == circuit_with(1)
+  expect read_text("From: Al\nDate: Monday\n\n{names}{run_line}") == circuit_with(1)
   forward =
     "---------- Forwarded message ---------\nFrom: Al\nDate: Monday\nSubject: Hall\nTo: Pat\n"
   expect circuits_named_in(lines_of("{forward}\n{names}{run_line}")) == [circuit_with(1).name]
   below = each("{run_line}Subject: Hall", "Rn: 9 ft\nSubject: Hall")
-  expect parse("{names}{run_line}From: the J-box\n{below}") fails Problem { .. }
+  expect read_text("{names}{run_line}From: the J-box\n{below}") fails Problem { .. }
 }
 
 test "a last run with a mistyped label and no material isn't skipped" {
@@ -136,7 +120,7 @@ test "a last run is counted or refused, however many of its parts are mistyped" 
   label = each("Run: ", "Run 2: ", "Run #2 ", "Run; ", "RUN ", "- Run: ", "Rn: ", "2) ", "")
   fields = [each("200 ft", "200", "60 m"), each("12", "#12"), each("cu", "coper", ""), "10 A"]
   line = label + fields.filter(field => not field.is_empty()).join(each(", ", ",", "; "))
-  circuit = parse("{names}{run_line}{line}{each("", ".", ", saw")}\nAl") catch _ { return }
+  circuit = read_text("{names}{run_line}{line}{each("", ".", ", saw")}\nAl") catch _ { return }
   expect circuit.runs.size == 2
 }
 
@@ -147,12 +131,12 @@ test "small talk and names with figures in them aren't taken for runs" {
     "Run 2 is in the attic, above room 14",
     "Circuits 12 and 14 are each on a 20 A breaker",
   )
-  expect parse("{names}{run_line}{talk}") == circuit_with(1)
-  expect parse("Panel: LP-1\nCircuit: 1,3, 30 A\n{run_line}").name.circuit == "1,3, 30 A"
+  expect read_text("{names}{run_line}{talk}") == circuit_with(1)
+  expect read_text("Panel: LP-1\nCircuit: 1,3, 30 A\n{run_line}").name.circuit == "1,3, 30 A"
 }
 
 test "an invisible character doesn't make another circuit" {
-  expect parse("Panel: LP-1\u{200b}\nCircuit: 12\n{run_line}").name.key()
+  expect read_text("Panel: LP-1\u{200b}\nCircuit: 12\n{run_line}").name.key()
     == circuit_with(1).name.key()
 }
 
@@ -161,18 +145,18 @@ test "no invisible character changes a name's key, wherever it is" {
   name = "Elm LP-1"
   at = each(0..=name.size)
   pasted = "{name[..at]}{mark}{name[at..]}"
-  expect parse("Panel: {pasted}\nCircuit: {pasted}\n{run_line}").name.key()
+  expect read_text("Panel: {pasted}\nCircuit: {pasted}\n{run_line}").name.key()
     == CircuitName { panel: name, circuit: name }.key()
 }
 
 test "a panel may be named 2AL1" {
-  expect parse("Panel: 2AL1\nCircuit: 12\n{run_line}").name.panel == "2AL1"
+  expect read_text("Panel: 2AL1\nCircuit: 12\n{run_line}").name.panel == "2AL1"
 }
 
 test "a tag from a drawing can name a panel, a circuit or a load" {
   parts = [each("", "2", "LP-10"), each("AL", "CU", "L", "HA", "EM"), each("1", "12B")]
   tag = parts.filter(part => not part.is_empty()).join(each("", "-"))
-  circuit = parse("Panel: {tag}\nCircuit: {tag}\nRun: 50 ft, 12, cu, 6 A, {tag}")
+  circuit = read_text("Panel: {tag}\nCircuit: {tag}\nRun: 50 ft, 12, cu, 6 A, {tag}")
   expect circuit.name == CircuitName { panel: tag, circuit: tag } and circuit.runs[0].name == tag
 }
 
@@ -214,7 +198,7 @@ test "details are refused just when a sign stands above them, below any quote" (
   text =
     (above.map(line => line.text) + [names, run_line] + below.map(line => line.text)).join("\n")
   if first_sign is none {
-    expect parse(text) == circuit_with(1)
+    expect read_text(text) == circuit_with(1)
   } else {
     expect refused_line(text) == first_sign
   }
@@ -238,7 +222,7 @@ test "a Load line is skipped if it's quoted or has no figure, and so is any othe
     "Download: page 2",
     "Load center: 2",
   )
-  expect parse("{names}{run_line}{line}") == circuit_with(1)
+  expect read_text("{names}{run_line}{line}") == circuit_with(1)
 }
 
 test "a Load line between the details is out of place like any other" {
@@ -254,7 +238,7 @@ test "wherever a mark is typed, it closes a run or is quoted, or the email is un
   text = "{own}> Which room?\n"
   at = each(0..=text.size)
   mark = each("(closed)", " (CLOSED) ", ", (closed)", "\n(closed)\n", "(clo\u{ad}sed)")
-  circuit = parse("{text[..at]}{mark}{text[at..]}") catch _ { return }
+  circuit = read_text("{text[..at]}{mark}{text[at..]}") catch _ { return }
   is_quoted = own.size < at < text.size and not mark.has('\n')
   expect circuit.runs.count(run => run.name.contains(mark.trim_prefix(",").trim()))
     == if is_quoted { 0 } else { 1 }

@@ -1,22 +1,7 @@
 import codec
 import time
-
-const copper_12 = Conductor { gauge: :awg(12), material: :copper, resistance: 1.93, ampacity: 20 }
-const separator = "From envelope@example.com Wed Jan  6 08:00:00 2027\n"
-const usual_header = "From: Al Ruiz <al@example.com>\nDate: Mon, 4 Jan 2027 10:00:00 -0500\n"
-const body = "Panel: LP-1\nCircuit: 12\nRun: 50 ft, 12, cu, 6 A\n"
-const multipart = "Content-Type: multipart/alternative; boundary=b\n\n"
-
-// Gives the file a few bytes at a time.
-fn read_all(file: [u8]) -> List<Email> {
-  var rest = file.chunks(7)
-  read_mailbox([copper_12], () => copy try rest.next())
-}
-
-fn read_one(message: [u8]) -> Email {
-  [email] = read_all(concat([separator, message])) else panic("there should be one email")
-  email
-}
+import ./helpers/readers { problem_of, read_all, read_one }
+import ./helpers/samples { body, multipart, separator, usual_header }
 
 fn with_second_part(kind: Str, header: Str, text: Str) -> Email {
   read_one(
@@ -26,10 +11,6 @@ fn with_second_part(kind: Str, header: Str, text: Str) -> Email {
 }
 
 fn at(timestamp: Str) -> Moment { time.parse(timestamp) else panic("that's a timestamp") }
-
-fn problem_of(email: Email) -> Problem? {
-  if email.reading is :unreadable(_, _, problem) { problem } else { none }
-}
 
 test "each message gives one email, in order" {
   emails = read_all("{separator}{usual_header}\n{body}\n{separator}\n{separator}From: bo@x\n\nHi\n")
@@ -89,13 +70,13 @@ test "an email that may have lost some of its text is unreadable" {
 
 test "an unreadable email keeps its date and its circuit" {
   expect read_one("{usual_header}\n{body}Run: ?\n").reading is :unreadable(sent, about, problem)
-    and sent == at("2027-01-04T15:00:00Z")
+    and sent == at("2026-12-14T15:00:00Z")
     and about == [CircuitName { panel: "LP-1", circuit: "12" }]
     and problem.line == "Run: ?"
 }
 
 test "the date is the sender's, or else the mailbox's" {
-  expect read_one("{usual_header}\n{body}").sent() == at("2027-01-04T15:00:00Z")
+  expect read_one("{usual_header}\n{body}").sent() == at("2026-12-14T15:00:00Z")
   expect read_one("Date: 4 Jan 2027 10:00\n\n{body}").sent() == at("2027-01-04T10:00:00Z")
   expect read_one("From: al@x\n\n{body}").sent() == at("2027-01-06T08:00:00Z")
 }

@@ -1,4 +1,5 @@
 // The tables, circuits and emails that the tests share.
+import ../conductors { Conductor }
 
 pub const price_header = "size,material,ohms_per_kft,ampacity,price_per_ft\n"
 
@@ -7,6 +8,18 @@ pub const price_rows = "14,copper,3.07,15,0.42\n12,copper,1.93,20,0.61\n10,coppe
 
 // With these figures, it's easy to make plans that tie, or that are just at the limit.
 pub const round_rows = "14,copper,3,15,0.5\n12,copper,2,20,1\n10,copper,1,30,2\n8,copper,0.5,50,4\n"
+
+pub const copper_12 = Conductor {
+  gauge: :awg(12),
+  material: :copper,
+  resistance: 1.93,
+  ampacity: 20,
+}
+
+// A circuit that needs only that conductor, in pieces for a test to take apart.
+pub const names = "Panel: LP-1\nCircuit: 12\n"
+pub const run_line = "Run: 50 ft, 12, cu, 6 A\n"
+pub const body = names + run_line
 
 // Returns the details of a circuit in panel LP-1.
 fn circuit_lines(circuit: Int, runs: [Str]) -> Text {
@@ -27,6 +40,10 @@ fn header_from(sender: Str, day: Int) -> Text {
   weekday = ["Mon", "Tue", "Wed"][day - 14]
   "From: A Foreman <{sender}@example.com>\nDate: {weekday}, {day} Dec 2026 10:00:00 -0500\n"
 }
+
+// These are for a test that puts a message together by hand.
+pub const usual_header = header_from("al", 14)
+pub const multipart = "Content-Type: multipart/alternative; boundary=b\n\n"
 
 // Returns an email as it's saved in a mailbox. `fields` are more lines for its header.
 pub fn email(text: Str, day: Int = 14, sender: Str = "al", fields: Str = "") -> Text {
