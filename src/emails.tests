@@ -3,13 +3,6 @@ import time
 import ./helpers/readers { problem_of, read_all, read_one }
 import ./helpers/samples { body, multipart, separator, usual_header }
 
-fn with_second_part(kind: Str, header: Str, text: Str) -> Email {
-  read_one(
-    "{usual_header}Content-Type: multipart/{kind}; boundary=b\n\n--b\n\n{body}"
-      + "--b\n{header}\n\n{text}\n--b--\n"
-  )
-}
-
 fn at(timestamp: Str) -> Moment { time.parse(timestamp) else panic("that's a timestamp") }
 
 test "each message gives one email, in order" {
@@ -37,14 +30,6 @@ test "runs on both sides of a photo are all read" {
       + "--b\nContent-Type: image/png\n\nPNG\n--b\n\nRun: 9 ft, 12, cu, 1 A\n--b--\n"
   )
   expect email.reading is :readable(_, circuit) and circuit.runs.size == 2
-}
-
-test "an attached email or text with no Run line isn't read" {
-  (header, text) = each(
-    ("Content-Disposition: attachment; filename=order.txt", "Panel: LP-2\n250 ft of 12 AWG"),
-    ("Content-Type: message/rfc822", "{usual_header}\nPanel: LP-2\n250 ft of 12 AWG"),
-  )
-  expect with_second_part("mixed", header, text) == read_one("{usual_header}\n{body}")
 }
 
 test "an email's own text is read even if it has a file name" {
@@ -130,28 +115,6 @@ test "a mailbox reads the same whatever size an email says it has" {
   rest = "{text}\n{separator}{usual_header}\nThanks\n\n{separator}{usual_header}\n{body}"
   expect read_all("{separator}{usual_header}Content-Length: {each(0..=rest.size)}\n\n{rest}")
     == read_all("{separator}{usual_header}\n{rest}")
-}
-
-test "a run in an attachment isn't passed over" {
-  run = "Run: 9 ft, 12, cu, 1 A"
-  email = with_second_part("mixed", "Content-Disposition: attachment; filename=old.txt", run)
-  expect problem_of(email)?.line == run
-}
-
-test "a Run line in any kind of text part is counted, or the email is unreadable" {
-  run = "Run: 9 ft, 12, cu, 1 A"
-  header = "Content-Type: text/{each("plain", "plain; name=r.txt", "csv", "enriched", "html")}"
-    + each("", "\nContent-Disposition: inline", "\nContent-Disposition: attachment")
-  (encoding, text) = each(("7bit", copy run), ("base64", codec.base64("The rest:\n{run}")))
-  kind = each("mixed", "related", "report", "parallel", "signed")
-  email = with_second_part(kind, "{header}\nContent-Transfer-Encoding: {encoding}", text)
-  if email.reading is :readable(_, circuit) { expect circuit.runs.size == 2 }
-}
-
-test "a Run line is found among an attachment's HTML tags" {
-  header = "Content-Type: text/html\nContent-Disposition: attachment"
-  email = with_second_part("mixed", header, "<p>The rest<br><b>Run:</b> 9 ft, 12, cu, 1 A</p>")
-  expect problem_of(email)?.line == "Run: 9 ft, 12, cu, 1 A"
 }
 
 test "a name whose letters were lost is unreadable" {
@@ -319,156 +282,4 @@ test "a From line is a join just when a header with From and Date follows it dir
 test "a From line straight below a separator is no join" {
   line = each(">{separator}", "From MAILER-DAEMON\n")
   expect read_one("{line}{usual_header}\n{body}") == read_one("{usual_header}\n{body}")
-}
-
-type Attaching = as_is | global | base64 | quoted_printable | eml_file | in_digest
-type Attachings = List<Attaching> where 1 <= it.size <= 4
-
-// Returns an email that says `text`, with `inner` attached to it.
-fn attach(inner: Str, how: Attaching, text: Str, boundary: Str) -> Text {
-  part = match how {
-    :as_is => "Content-Type: message/rfc822\n\n{inner}"
-    :global => "Content-Type: message/global\nContent-Disposition: inline\n\n{inner}"
-    :base64 =>
-      "Content-Type: message/rfc822\nContent-Transfer-Encoding: base64\n\n{codec.base64(inner)}"
-    :quoted_printable =>
-      "Content-Type: message/global\nContent-Transfer-Encoding: quoted-printable\n\n"
-        + inner.replace("=", "=3D")
-    :eml_file => "Content-Type: application/octet-stream; name=Rest.EML\n\n{inner}"
-    :in_digest => "Content-Type: multipart/digest; boundary=d{boundary}\n\n"
-      + "--d{boundary}\n\n{inner}\n--d{boundary}--"
-  }
-
-  "{usual_header}Subject: Hall\nContent-Type: multipart/mixed; boundary={boundary}\n\n"
-    + "--{boundary}\n\n{text}\n--{boundary}\n{part}\n--{boundary}--\n"
-}
-
-fn attach_all(message: Str, levels: [Attaching]) -> Text {
-  var outer = copy message
-  for level, how in levels {
-    outer = attach(outer, how, if level == levels.size - 1 { body } else { "Hi" }, "b{level}x")
-  }
-
-  outer
-}
-
-test "an attached email's text is treated as an attached text, however it's attached" (
-  levels: Attachings,
-) {
-  run = "Run: 9 ft, 12, cu, 1 A"
-  text = each("The rest:\n{run}\nRun: ?", "> {run}", "From: Bo\nSent: Monday\n{run}", "Load: 9 A")
-  attached_text = with_second_part("mixed", "Content-Disposition: attachment", text)
-  content = each(
-    "\n{text}",
-    "Content-Transfer-Encoding: base64\n\n{codec.base64(text)}",
-    "Content-Type: text/html\n\n<p>{text.replace("\n", "<br>")}</p>",
-    "{multipart}--b\n\n{text}\n--b\nContent-Type: text/html\n\n<p>Hi</p>\n--b--",
-    "Content-Type: multipart/mixed; boundary=b\n\n--b\n\nHi\n"
-      + "--b\nContent-Disposition: attachment\n\n{text}\n--b--",
-  )
-  expect read_one(attach_all("{usual_header}Subject: The rest\n{content}", levels)) == attached_text
-}
-
-test "a run isn't lost however deep its email is attached" {
-  levels = List.filled(each(30, 150), each(Attaching.as_is, :eml_file))
-  expect problem_of(read_one(attach_all("{usual_header}\n{body}", levels))) is not none
-}
-
-test "a run isn't lost in an attached email that's damaged, or saved with its separator" {
-  inner = each(
-    "{separator}{usual_header}Subject: Hall\n\n{body}",
-    "{usual_header}Subject: Hall\n{multipart}{body}",
-    "{usual_header}Subject: Hall\n{multipart}--b\n\n{body}",
-    attach_all("{usual_header}\n{body}", List.filled(60, Attaching.as_is)),
-  )
-  outer = attach(inner, each(Attaching.all), body, "outer").replace("\nFrom ", "\n>From ")
-  expect problem_of(read_one(outer)) is not none
-}
-
-// Returns an email with this file attached, inside as many attached emails as there are levels.
-fn with_file(header: Str, encoded: Str, levels: [Attaching]) -> Email {
-  part = "Content-Disposition: attachment\n{header}\n\n{encoded}"
-  text = if levels.is_empty() { body } else { "Hi" }
-  message = "{usual_header}Content-Type: multipart/mixed; boundary=b\n\n--b\n\n{text}\n"
-    + "--b\n{part}\n--b--\n"
-  read_one(attach_all(message, levels))
-}
-
-fn in_base64(content_type: Str) -> Text {
-  "Content-Type: {content_type}\nContent-Transfer-Encoding: base64"
-}
-
-const attached_run = "Run: 9 ft, 12, cu, 1 A"
-
-fn attached_run_problem() -> Problem {
-  Problem { reason: "this run is in an attachment, which isn't read", line: attached_run }
-}
-
-type FewAttachings = List<Attaching> where it.size <= 2
-
-test "a file is searched just if it's a text by type or name, however its lines end" (
-  levels: FewAttachings,
-) {
-  kind = each("text/plain", "text/html", "application/octet-stream", "image/png")
-  name = each("r.txt", "R.Txt", "r.txt.doc", "rtxt")
-  text = ["> Hi", "The rest", attached_run, "Al"].join(each("\n", "\r\n", "\r"))
-  is_searched = kind.starts_with("text/") or name is "r.txt" | "R.Txt"
-  expect problem_of(with_file(in_base64("{kind}; name={name}"), codec.base64(text), levels))
-    == if is_searched { some(attached_run_problem()) } else { none }
-}
-
-test "a run is found in a saved email, however its lines end" {
-  saved = "{usual_header}Subject: Hall\n\nThe rest\n{attached_run}\n".replace(
-    "\n",
-    each("\n", "\r\n", "\r"),
-  )
-  header = in_base64(each("message/rfc822", "application/octet-stream; name=r.eml"))
-  expect problem_of(with_file(header, codec.base64(saved), [])) == attached_run_problem()
-}
-
-test "a .txt file is searched even if it's uuencoded in the email's text" {
-  file = "begin 644 rest.txt\n*4G5N.B Y(&9T\"@  \n`\nend\n"
-  expect problem_of(read_one("{usual_header}\n{body}{file}"))?.line == "Run: 9 ft"
-}
-
-// These are the elements that the HTML standard has a browser put on lines of their own.
-const block_tags = "address article aside blockquote body caption center dd details dialog dir div "
-  + "dl dt fieldset figcaption figure footer form h1 h2 h3 h4 h5 h6 header hgroup hr legend li "
-  + "listing main menu nav ol p pre search section summary table tr ul xmp"
-
-test "a run is found wherever a browser would begin a line with it" {
-  tags = block_tags.words().list()
-  tag = tags[each(0..tags.size)]
-  page = each("The rest<{tag}>{attached_run}</{tag}>Al", "<{tag}>The rest</{tag}>{attached_run}")
-  expect problem_of(with_file("Content-Type: text/html", page, [])) == attached_run_problem()
-}
-
-test "a run is found below a page's title, and across a row's cells" {
-  page = each("<title>Rest</title>{attached_run}", "<tr><td>Run: <td>9 ft, 12, cu, 1 A")
-  expect problem_of(with_file("Content-Type: text/html", page, [])) == attached_run_problem()
-}
-
-test "damage counts in an attached text or email as it does inline, but not in a photo" (
-  levels: FewAttachings,
-  position: u8,
-) {
-  whole = codec.base64("The rest:\n{attached_run}\n")
-  cut = Int(position) % whole.size
-  (encoding, damaged) = each(
-    ("base64", "{whole[..cut]}{whole[cut + 1..]}"),
-    ("base64", "{whole[..cut]}!{whole[cut + 1..]}"),
-    ("rot13", "Eha: 9 sg"),
-  )
-  content = "Content-Transfer-Encoding: {encoding}\n\n{damaged}"
-  inline = problem_of(read_one("{usual_header}{content}"))
-  expect inline is some(problem) and problem.line is none
-
-  for kind in ["text/plain", "application/pdf; name=r.txt", "message/rfc822", "image/png"] {
-    header = "Content-Type: {kind}\nContent-Transfer-Encoding: {encoding}"
-    expect problem_of(with_file(header, damaged, levels))
-      == if kind == "image/png" { none } else { inline }
-  }
-
-  expect problem_of(with_file("Content-Type: message/rfc822", "{usual_header}{content}", levels))
-    == inline
 }

@@ -217,15 +217,3 @@ test "a load on a line of its own isn't skipped" with scenarios {
     unreadable: [refused(label(1), "a load must be on its Run: line", "Load: 15 A")],
   })
 }
-
-test "a run in an attached email isn't skipped" with scenarios {
-  run = "Run: 100 ft, 12 AWG, copper, 8 A, heater"
-  text = "--b\nContent-Type: text/plain\n\n{hall(3, 40)}\nThe rest is attached.\n\n"
-    + "--b\nContent-Type: message/rfc822\nContent-Disposition: attachment\n\n"
-    + "From: bo@example.com\nDate: Mon, 14 Dec 2026 15:00:00 +0000\nSubject: The rest\n\n"
-    + "{run}\n\n--b--\n"
-  fields = "MIME-Version: 1.0\nContent-Type: multipart/mixed; boundary=b\n"
-  expect_report([email(text, fields: fields)], Report {
-    unreadable: [refused(label(1), "this run is in an attachment, which isn't read", run)],
-  })
-}

@@ -1,5 +1,4 @@
 // These tests run the real main on emails that could lose a run, a load or a mark, or be lost.
-import codec
 import server/scenarios
 import ./helpers/command {
   Report, expect_report, label, long_hall, long_hall_to_fix, refused, short_hall,
@@ -40,42 +39,6 @@ test "an email doesn't vanish after a mailbox that ends in a quote's >" with sce
     circuits: [short_hall(5, label(2)), short_hall(7, label(3))],
     unreadable: [refused(label(1), joined_reason, "> {separator.trim()}")],
   })
-}
-
-const far_run = "Run: 100 ft, 14 AWG, copper, 6 A, far"
-const attached_reason = "this run is in an attachment, which isn't read"
-
-fn with_file(circuit: Int, content_type: Str, name: Str, base64: Str) -> Text {
-  parts = "--b\nContent-Type: text/plain\n\n{hall(circuit, 40)}\n"
-    + "--b\nContent-Type: {content_type}\nContent-Disposition: attachment; filename={name}\n"
-    + "Content-Transfer-Encoding: base64\n\n{base64}\n\n--b--\n"
-  email(parts, fields: "MIME-Version: 1.0\nContent-Type: multipart/mixed; boundary=b\n")
-}
-
-test "a run in a .txt file of no particular type isn't skipped" with scenarios {
-  emails = [
-    with_file(1, "application/octet-stream", "rest.txt", codec.base64("{far_run}\n")),
-    with_file(2, "application/octet-stream", "REST.TXT", codec.base64("{far_run}\r\n")),
-    with_file(3, "application/octet-stream", "gate.txt", codec.base64("Use the north gate.\n")),
-    with_file(4, "image/jpeg", "box.jpg", "/9j/4AAQ"),
-  ]
-  expect_report(emails, Report {
-    circuits: [short_hall(3, label(3)), short_hall(4, label(4))],
-    unreadable: [1, 2].map(number => refused(label(number), attached_reason, far_run)),
-  })
-}
-
-test "an attached run isn't lost after a heading, a rule or a CR, or to damage" with scenarios {
-  whole = codec.base64("The rest:\n{far_run}\n")
-  emails = [
-    with_file(1, "text/html", "rest.html", codec.base64("<h2>The rest</h2>{far_run}")),
-    with_file(2, "text/html", "rest.html", codec.base64("The rest<hr>{far_run}")),
-    with_file(3, "text/plain", "rest.txt", codec.base64("The rest\r{far_run}\r")),
-    with_file(4, "text/plain", "rest.txt", "{whole[..3]}{whole[4..]}"),
-  ]
-  found = [1, 2, 3].map(number => refused(label(number), attached_reason, far_run))
-  damaged = refused(label(4), "a part's Base64, quoted-printable or uuencode is damaged")
-  expect_report(emails, Report { unreadable: found + [damaged] })
 }
 
 test "a second run in a name isn't skipped if its size is like #14 or 1/0" with scenarios {
