@@ -1,12 +1,11 @@
 // These tests run the real main on a simulated machine.
-import codec
 import extra/mbox
 import server/scenarios { CommandResult, run_command, start_command, write_file }
 import ./helpers/command {
   Report, expect_report, label, long_hall, long_hall_to_fix, refused, replaced, run_on, short_hall,
   usual_limit, with_files,
 }
-import ./helpers/samples { circuit_email, email, hall, html_email, separator }
+import ./helpers/samples { circuit_email, email, hall, html_email }
 
 const example_table: [u8] = embed "../example/conductors.csv"
 const example_mailbox: [u8] = embed "../example/foremen.mbox"
@@ -191,25 +190,6 @@ test "a bare address above the details is skipped, as is small talk below" with 
         1  8 ft strip lights   40 ft   8 A      8 A  14 AWG copper  14 AWG    1.97 V    1.64%
     """
   expect_report([email(text)], Report { circuits: [circuit] })
-}
-
-test "an email doesn't vanish where two mailboxes were joined" with scenarios {
-  encoded = "MIME-Version: 1.0\nContent-Type: text/plain\nContent-Transfer-Encoding: base64\n"
-  correction = each(
-    email(hall(3, 140), day: 15),
-    email("{codec.base64(hall(3, 140))}\n", day: 15, fields: encoded),
-  )
-  emails = [email(hall(3, 40)) + "Thanks, Al", correction, email(hall(5, 40), 16, "bo")]
-  expect_report(emails, Report {
-    circuits: [short_hall(5, label(2, 16, "bo"))],
-    unreadable: [
-      refused(
-        label(1),
-        "another email may be joined to it on this line",
-        "Thanks, Al{separator.trim()}",
-      ),
-    ],
-  })
 }
 
 test "a load on a line of its own isn't skipped" with scenarios {

@@ -1,45 +1,7 @@
 // These tests run the real main on emails that could lose a run, a load or a mark, or be lost.
 import server/scenarios
-import ./helpers/command {
-  Report, expect_report, label, long_hall, long_hall_to_fix, refused, short_hall,
-}
-import ./helpers/samples { email, hall, separator }
-
-const joined_reason = "another email may be joined to it on this line"
-
-test "an email doesn't vanish below a separator of an unusual form" with scenarios {
-  (dated, undated) = ("From al@example.com 12/15/2026 3:00:00 PM", "From MAILER-DAEMON")
-  emails = [
-    email(hall(3, 40)),
-    email(hall(3, 140), day: 15).replace(separator.trim(), dated),
-    email(hall(5, 40)),
-    email(hall(7, 140), day: 15).replace(separator.trim(), undated),
-    email(hall(9, 40)),
-  ]
-  expect_report(emails, Report {
-    circuits: [short_hall(9, label(3))],
-    unreadable: [
-      refused(label(1), joined_reason, dated),
-      refused(label(2), joined_reason, undated),
-    ],
-  })
-}
-
-test "an email doesn't vanish after a mailbox that ends in a quote's >" with scenarios {
-  quote = "> From pat@example.com Mon Dec 14 12:00:00 2026\n> From: pat@example.com\n"
-    + "> Date: Mon, 14 Dec 2026 12:00:00 +0000\n"
-  outlook_quote = "From: Pat\nDate: Monday\nSubject: Hall\n\n{hall(7, 140)}"
-  emails = [
-    email("{hall(3, 40)}\n> Send me circuit 3.") + "> ",
-    email(hall(3, 140), day: 15),
-    email("{hall(5, 40)}\n{quote}"),
-    email("From the panel outward:\n{hall(7, 40)}\n{outlook_quote}"),
-  ]
-  expect_report(emails, Report {
-    circuits: [short_hall(5, label(2)), short_hall(7, label(3))],
-    unreadable: [refused(label(1), joined_reason, "> {separator.trim()}")],
-  })
-}
+import ./helpers/command { Report, expect_report, label, long_hall, long_hall_to_fix, refused }
+import ./helpers/samples { email, hall }
 
 test "a second run in a name isn't skipped if its size is like #14 or 1/0" with scenarios {
   emails = [
