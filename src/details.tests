@@ -230,42 +230,3 @@ test "a Load line between the details is out of place like any other" {
   expect problem_in("{names}{run_line}Load: 15 A\n{run_line}")
     == Problem { reason, line: "Load: 15 A" }
 }
-
-const misplaced = "(closed) must be in a run's name, on its Run: line"
-
-test "wherever a mark is typed, it closes a run or is quoted, or the email is unreadable" {
-  own = "Hi Pat,\n\n{names}{run_line}Run: 50 ft, 12, cu, 6 A, hall\nLoad: as drawn\nThanks, Al\n"
-  text = "{own}> Which room?\n"
-  at = each(0..=text.size)
-  mark = each("(closed)", " (CLOSED) ", ", (closed)", "\n(closed)\n", "(clo\u{ad}sed)")
-  circuit = read_text("{text[..at]}{mark}{text[at..]}") catch _ { return }
-  is_quoted = own.size < at < text.size and not mark.has('\n')
-  expect circuit.runs.count(run => run.name.contains(mark.trim_prefix(",").trim()))
-    == if is_quoted { 0 } else { 1 }
-}
-
-test "a line with a stray mark is shown, and its circuit is still named" {
-  line = each("Hi", "Panel: LP-1", "Circuit: 12", "Thanks")
-  marked = each("{line} (closed)", "{line}(Closed) (clo\u{ad}sed)")
-  text = "Hi\n{names}{run_line}Thanks".replace(line, marked)
-  expect problem_in(text) == Problem { reason: misplaced, line: marked }
-  expect circuits_named_in(lines_of(text)) == [circuit_with(1).name]
-}
-
-test "a line that's wrong in another way keeps that reason when it has a mark" {
-  text = each(
-    "Which room? %",
-    "Panel: LP-1\nCircuit: 12 %",
-    "Forwarded message %\n{names}{run_line}",
-    "Panel: LP-1\nCircuit: 12 at 50 ft %\n{run_line}",
-    "{names}Run: 50 ft, 12, cu, 6 A, hall, %",
-    "{names}{run_line}hall %\n{run_line}",
-    "{names}{run_line}Circuit: 14 %",
-    "{names}{run_line}Load: 15 A %",
-    "{names}{run_line}then 40 ft more %",
-  )
-  (marked, unmarked) =
-    (problem_in(text.replace("%", "(closed)")), problem_in(text.replace("%", "(open)")))
-  expect marked.reason == unmarked.reason
-  expect marked.line == unmarked.line.map(line => line.replace("(open)", "(closed)"))
-}

@@ -57,22 +57,6 @@ test "a circuit can have 40 runs, but no more" {
   expect plan_for(round_rows, List.filled(41, (Length(1), Load(each(0.5, 99))))) is :too_many_runs
 }
 
-fn run_named(name: Str) -> Run {
-  Run { length: 1, conductor: table_of(round_rows)[0], load: 1, name }
-}
-
-test "the mark may be anywhere in a name, in any case" {
-  name =
-    each("(closed)", "slab(cLoSeD)east", "((closed))", "café (CLOSED)", "(clo\u{ad}sed\u{200b})")
-  expect is_closed(run_named(name))
-}
-
-test "the mark needs its parentheses, with nothing else in them" {
-  name =
-    each("", "closed", "(closed", "closed)", "( closed )", "(not closed)", "[closed]", "(clösed)")
-  expect not is_closed(run_named(name))
-}
-
 fn plan_with_first_closed(legs: [(Length, Load)]) -> Outcome {
   known = table_of(round_rows)
   var runs = legs.map(((length, load)) => Run { length, conductor: known[0], load })

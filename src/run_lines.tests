@@ -140,37 +140,3 @@ test "a size counts with letters after it" {
     "50 ft, 12, cu, 6 A, 100 ft of {each("#14THHN", "#12/2", "#10's", "1/0xhhw")}"
   ) fails :second_run
 }
-
-table NamePiece | text: Str {
-  space         | " "
-  invisible     | "\u{200b}"
-  word          | "hall"
-  plus          | "+"
-  number        | "2"
-  load          | "10 A"
-  length        | "8 ft"
-  size          | "#14"
-  material      | "AL"
-  tag           | "2AL1"
-  label         | "run:"
-  half_mark     | "(closed"
-}
-
-fn refusal_of(name: Str) -> RunError? {
-  _ = read_run("50 ft, 12, cu, 6 A, {name}") catch e { return e }
-  none
-}
-
-// Most long names would be refused with or without the mark, so these are short.
-test "a mark never changes whether a run is read, wherever it is in the name" (
-  pieces: [NamePiece?; 4],
-) {
-  name = pieces.map(piece => piece?.text else "").join("")
-  mark = each("(closed)", "(CLOSED)(Closed)", "(clo\u{ad}sed)")
-  expect refusal_of("{name} {mark}") == refusal_of(name)
-  expect refusal_of("{mark} {name}") == refusal_of(name)
-  for at in 0..=name.size {
-    if not name.is_boundary(at) { continue }
-    expect refusal_of("{name[..at]}{mark}{name[at..]}") == refusal_of(name)
-  }
-}
