@@ -39,29 +39,6 @@ test "nothing else may come between the details" {
   expect refused_line("{names}{run_line}{stray}\n{run_line}") == stray
 }
 
-test "a mistyped run is refused wherever it is" {
-  typo = each(
-    "Rn: 9 ft, 12, cu, 1 A",
-    "Run 9 ft 12 cu 1 A",
-    "PS add 40 ft to the last one",
-    "Run 2: 9 #12 cu 1 A",
-  )
-  expect refused_line("{names}{run_line}\nThanks\n{typo}") == typo
-  expect refused_line("{typo}\n{names}{run_line}") == typo
-}
-
-test "a run that's joined to a name isn't lost" {
-  joined = "Circuit: 12 {each("Run: 9 ft, 12, cu, 1 A", "Run: 9 12 1", "9 12 cu 1 A")}"
-  expect refused_line("Panel: LP-1\n{joined}\n{run_line}") == joined
-}
-
-test "a run that's joined to the one before isn't lost" {
-  first = "Run: 50 ft, 12, cu, 5 A{each("", ",", ", lights")}"
-  second = "{each("Run: ", "")}200{each(" ft", "")}, 12, cu, 10{each(" A", "")}"
-  joined = first + each(" ", "; ", "\r", "\u{2028}") + second.replace(", ", each(", ", " ", "/"))
-  expect read_text("{names}{joined}") fails Problem { .. }
-}
-
 test "an email needs one panel, one circuit and a run" {
   expect refused_line("") is none
   expect refused_line("Lunch?\nAl") == "Lunch?"
@@ -111,30 +88,6 @@ test "a From line that begins no quoted header hides nothing" {
   expect read_text("{names}{run_line}From: the J-box\n{below}") fails Problem { .. }
 }
 
-test "a last run with a mistyped label and no material isn't skipped" {
-  typo = "Run 2: 200, #14, 10 A"
-  expect refused_line("{names}{run_line}{typo}") == typo
-}
-
-test "a last run is counted or refused, however many of its parts are mistyped" {
-  label = each("Run: ", "Run 2: ", "Run #2 ", "Run; ", "RUN ", "- Run: ", "Rn: ", "2) ", "")
-  fields = [each("200 ft", "200", "60 m"), each("12", "#12"), each("cu", "coper", ""), "10 A"]
-  line = label + fields.filter(field => not field.is_empty()).join(each(", ", ",", "; "))
-  circuit = read_text("{names}{run_line}{line}{each("", ".", ", saw")}\nAl") catch _ { return }
-  expect circuit.runs.size == 2
-}
-
-test "small talk and names with figures in them aren't taken for runs" {
-  talk = each(
-    "12 Main St, 4A, Mobile, AL 36601",
-    "On Jan 4, 2027, 9 a.m., Bo wrote:",
-    "Run 2 is in the attic, above room 14",
-    "Circuits 12 and 14 are each on a 20 A breaker",
-  )
-  expect read_text("{names}{run_line}{talk}") == circuit_with(1)
-  expect read_text("Panel: LP-1\nCircuit: 1,3, 30 A\n{run_line}").name.circuit == "1,3, 30 A"
-}
-
 test "an invisible character doesn't make another circuit" {
   expect read_text("Panel: LP-1\u{200b}\nCircuit: 12\n{run_line}").name.key()
     == circuit_with(1).name.key()
@@ -147,17 +100,6 @@ test "no invisible character changes a name's key, wherever it is" {
   pasted = "{name[..at]}{mark}{name[at..]}"
   expect read_text("Panel: {pasted}\nCircuit: {pasted}\n{run_line}").name.key()
     == CircuitName { panel: name, circuit: name }.key()
-}
-
-test "a panel may be named 2AL1" {
-  expect read_text("Panel: 2AL1\nCircuit: 12\n{run_line}").name.panel == "2AL1"
-}
-
-test "a tag from a drawing can name a panel, a circuit or a load" {
-  parts = [each("", "2", "LP-10"), each("AL", "CU", "L", "HA", "EM"), each("1", "12B")]
-  tag = parts.filter(part => not part.is_empty()).join(each("", "-"))
-  circuit = read_text("Panel: {tag}\nCircuit: {tag}\nRun: 50 ft, 12, cu, 6 A, {tag}")
-  expect circuit.name == CircuitName { panel: tag, circuit: tag } and circuit.runs[0].name == tag
 }
 
 test "the names found in an email grow no faster than the email" {

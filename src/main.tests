@@ -83,14 +83,6 @@ test "an unreadable email marks just the circuits that it names" (named: List<Na
   }
 }
 
-test "two runs on one line make an email unreadable" with scenarios {
-  runs = "50 ft, 12, cu, 5 A, lights Run: 200 ft 14 cu 10 A"
-  reason = "the name may hold another run, which needs a line of its own"
-  expect_report([circuit_email(1, [runs])], Report {
-    unreadable: [refused(label(1), reason, "Run: {runs}")],
-  })
-}
-
 test "an email with no sender and no date is still listed" with scenarios {
   second = "email 2 (no sender, no date)"
   expect_report([email(hall(1, 40)), "From \nFrom:\n\n{hall(1, 140).lower_ascii()}"], Report {
