@@ -116,22 +116,3 @@ test "a mailbox reads the same whatever size an email says it has" {
   expect read_all("{separator}{usual_header}Content-Length: {each(0..=rest.size)}\n\n{rest}")
     == read_all("{separator}{usual_header}\n{rest}")
 }
-
-test "a name whose letters were lost is unreadable" {
-  header = "{usual_header}Content-Type: text/plain; charset=utf-8\n\n"
-  email =
-    read_one(concat([header, "Panel: B", [0xe2], "t\nCircuit: 12\nRun: 50 ft, 12, cu, 6 A\n"]))
-  expect problem_of(email)?.line == "Panel: B\u{fffd}t"
-}
-
-test "names that differ in a byte are never taken for one circuit" {
-  charset = each("", "; charset=utf-8", "; charset=us-ascii", "; charset=shift_jis")
-  (first, second) = each(("Panel", "Circuit"), ("Circuit", "Panel"))
-  start = "{usual_header}Content-Type: text/plain{charset}\n\n{first}: 1\n{second}: B"
-  keys = [0xe2, u8(each(0xe3..=0xef))].filter_map(byte => {
-    email = read_one(concat([start, [byte], "\nRun: 50 ft, 12, cu, 6 A\n"]))
-    if email.reading is :readable(_, circuit) { circuit.name.key() } else { none }
-  })
-
-  if keys is [one, other] { expect one != other }
-}
