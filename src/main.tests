@@ -4,7 +4,7 @@ import server/scenarios { CommandResult, run_command, start_command, write_file 
 import ./helpers/command {
   Report, expect_report, label, refused, run_on, short_hall, usual_limit, with_files,
 }
-import ./helpers/samples { circuit_email, email, hall }
+import ./helpers/samples { circuit_email, email, hall, price_header }
 
 const example_table: [u8] = embed "../example/conductors.csv"
 const example_mailbox: [u8] = embed "../example/foremen.mbox"
@@ -94,4 +94,26 @@ test "a reader that goes away ends the tool with 141" with scenarios {
     process.close_output()
     expect process.wait_for_exit(1m) == 141
   })
+}
+
+test "a missing column or a bad price refuses the table, but only with --plan" with scenarios {
+  table =
+    each("size,material,ohms_per_kft,ampacity\n12,cu,1.93,20\n", "{price_header}12,cu,1.93,20,0\n")
+  mailbox = circuit_email(3, ["40 ft, 12 AWG, copper, 8 A"])
+  expect run_on(mailbox, "", table).exit_code == 0
+  result = run_on(mailbox, "--plan", table)
+  expect result.exit_code == 2 and result.stdout == "" and result.stderr.contains("price_per_ft")
+}
+
+test "the labor is checked, and needs --plan" with scenarios {
+  options = each(
+    "--labor 45",
+    "--labor 0",
+    "--plan --labor -1",
+    "--plan --labor 1.005",
+    "--plan --labor $45",
+    "--plan --labor",
+  )
+  result = run_on("", options)
+  expect result.exit_code == 2 and result.stdout == "" and result.stderr.contains("--labor")
 }

@@ -57,3 +57,16 @@ pub fn circuit_email(circuit: Int, runs: [Str], day: Int = 14) -> Text {
 pub fn html_email(page: Str, day: Int = 14) -> Text {
   email(page, day, fields: "Content-Type: text/html\n")
 }
+
+// Circuit 3 is over the limit until it's corrected, and circuit 5 stays over it.
+pub fn corrected_job() -> Text {
+  circuit_email(3, ["140 ft, 14 AWG, copper, 8 A"])
+    + circuit_email(3, ["140 ft, 10 AWG, copper, 8 A"], day: 15)
+    + circuit_email(5, ["45 ft, 12, cu, 0 A", "40 ft, 12, cu, 0 A", "35 ft, 12, cu, 12 A, copier"])
+}
+
+// At 3% of 120 V this circuit is over the limit. `home_run` is the name of its first run.
+pub fn office(circuit: Int, home_run: Str, day: Int = 14) -> Text {
+  first = "60 ft, 12 AWG, copper, 0 A, {home_run}"
+  circuit_email(circuit, [first, "40 ft, 12, cu, 4 A, desks", "30 ft, 12, cu, 6 A, copier"], day)
+}
