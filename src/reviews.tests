@@ -1,5 +1,8 @@
+import server/scenarios
 import ./details { Circuit, Problem }
 import ./drops { Run }
+import ./helpers/command { Report, expect_report, label, refused, short_hall }
+import ./helpers/samples { circuit_email, email, hall }
 import ./units { Length }
 
 const wire = Conductor { gauge: :awg(12), material: :copper, resistance: 2, ampacity: 20 }
@@ -50,4 +53,13 @@ test "an unreadable email that may be a correction is tied to its circuit" {
 test "one that's earlier, or about another circuit, isn't" {
   result = review_of([readable("A", "1", 5), unreadable("1", at_hour(4)), unreadable("2", none)])
   expect result.circuits[0].unread_correction is none
+}
+
+test "an unreadable correction is listed, and noted on its circuit" with scenarios {
+  run = "900 ft, 13, cu, 1 A"
+  reason = "the table has no conductor of that size and material"
+  expect_report([email(hall(1, 40)), circuit_email(1, [run])], Report {
+    circuits: [short_hall(1, label(1), unread: label(2))],
+    unreadable: [refused(label(2), reason, "Run: {run}")],
+  })
 }

@@ -1,6 +1,7 @@
 // The tables, circuits and emails that the tests share.
 import ../conductors { Conductor }
 
+pub const example_table: [u8] = embed "../../example/conductors.csv"
 pub const price_header = "size,material,ohms_per_kft,ampacity,price_per_ft\n"
 
 pub const price_rows = "14,copper,3.07,15,0.42\n12,copper,1.93,20,0.61\n10,copper,1.21,30,0.98\n"
