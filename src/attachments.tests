@@ -3,7 +3,7 @@ import server/scenarios
 import ./details { Problem }
 import ./helpers/command { Report, expect_report, label, refused, short_hall }
 import ./helpers/readers { problem_of, read_one }
-import ./helpers/samples { body, hall, multipart, separator, usual_header }
+import ./helpers/samples { body, email, hall, multipart, separator, usual_header }
 
 const attached_run = "Run: 9 ft, 12, cu, 1 A"
 const attached_reason = "this run is in an attachment, which isn't read"
@@ -226,5 +226,24 @@ test "an attached run isn't lost after a heading, a rule or a CR, or to damage" 
   damaged = refused(label(4), "a part's Base64, quoted-printable or uuencode is damaged")
   expect_report(emails, Report {
     unreadable: [refused_for_run(1), refused_for_run(2), refused_for_run(3), damaged],
+  })
+}
+
+test "a saved email and a uuencoded text are searched, but not a quote or a Word file"
+    with scenarios {
+  kind = "application/octet-stream"
+  text = file_part("{kind}; name=rest.txt", codec.base64("The rest\r{attached_run}\r"), "base64")
+  old_mac = "From: bo@example.com\rSubject: The rest\r\r{attached_run}\r"
+  uuencoded = "64G5N.B`Y(&9T+\"`Q,BP@8W4L(#$@00``\n`\nend\n"
+  emails = [
+    hall_with_file(1, kind, "rest.eml", codec.base64(attach(text, "See the file."))),
+    hall_with_file(2, kind, "rest.eml", codec.base64(old_mac)),
+    hall_with_file(3, kind, "old.eml", codec.base64("From: bo@example.com\n\n> {attached_run}\n")),
+    email("{hall(4, 40)}begin 644 rest.txt\n{uuencoded}"),
+    email("{hall(5, 40)}begin 644 rest.doc\n{uuencoded}"),
+  ]
+  expect_report(emails, Report {
+    circuits: [short_hall(3, label(3)), short_hall(5, label(5))],
+    unreadable: [refused_for_run(1), refused_for_run(2), refused_for_run(4)],
   })
 }

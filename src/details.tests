@@ -1,7 +1,7 @@
 import server/scenarios
-import ./helpers/command { Report, expect_report, label, refused }
+import ./helpers/command { Refusal, Report, expect_refused, expect_report, label, refused }
 import ./helpers/readers { circuit_with, problem_in, read_text, refused_line }
-import ./helpers/samples { email, hall, names, run_line }
+import ./helpers/samples { body, email, hall, names, run_line }
 
 test "the details are found between a greeting and a signature" {
   expect read_text("Hi Pat,\n\n{names}{run_line}\n{run_line}Thanks, Al\n-- \nPhone: 555-0100\n")
@@ -82,4 +82,39 @@ test "a load on a line of its own isn't skipped" with scenarios {
   expect_report([email("{hall(3, 50)}Load: 15 A\n")], Report {
     unreadable: [refused(label(1), "a load must be on its Run: line", "Load: 15 A")],
   })
+}
+
+// The wrong line is the one between the stars, which aren't part of the email.
+fn wrong_line(starred: Str, reason: Str) -> Refusal {
+  [above, line, below] = starred.split('*').list() else panic("one line is starred")
+  Refusal { text: "{above}{line}{below}", line, reason }
+}
+
+test "the report shows the first wrong line of an email, and says what's wrong" with scenarios {
+  unlabeled = "this may be a run, but doesn't begin with Run:"
+  stray_mark = "(closed) must be in a run's name, on its Run: line"
+  among = "this is among the details, but isn't a Panel:, Circuit: or Run: line"
+  expect_refused([
+    wrong_line("{body}*Run 2: 200, #14, 10 A*", unlabeled),
+    wrong_line("{body}*PS add 40 ft to it*", unlabeled),
+    wrong_line("Panel: LP-1\n*Circuit: 1 at 50 ft*\n{run_line}", "a run needs a line of its own"),
+    wrong_line("*Lunch?*", "there are no Panel:, Circuit: or Run: lines"),
+    wrong_line("Panel: LP-1\n*Circuit: 3 (closed)*", "no Run: line follows"),
+    wrong_line("*Panel: LP-1 (closed)*\nCircuit: 3", stray_mark),
+    wrong_line("*The slab is (closed).*\n{names}Run: ?", stray_mark),
+    wrong_line("{body}*wing (closed)*\n{run_line}", among),
+    wrong_line(
+      "{body}*Circuit: 5 (closed)*\n{run_line}",
+      "an email gives one panel and one circuit",
+    ),
+    wrong_line("Panel: LP-1\n*{run_line.trim()}*", "a Circuit: line must come before the runs"),
+    wrong_line("*Panel:*\nCircuit: 3\n{run_line}", "the name is missing"),
+  ])
+}
+
+test "with no runs, a wrong line below the names is shown, unless the last name has a mark" {
+  below = each("Load: 15 A", "Thanks (closed)")
+  expect refused_line("{names}{below}") == below
+  expect problem_in("Panel: LP-1\nCircuit: 3 (closed)\n{below}")
+    == Problem { reason: "no Run: line follows", line: "Circuit: 3 (closed)" }
 }

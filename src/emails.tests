@@ -1,7 +1,9 @@
 import codec
 import time
+import server/scenarios
+import ./helpers/command { Report, expect_report, label, refused, replaced, short_hall }
 import ./helpers/readers { problem_of, read_all, read_one }
-import ./helpers/samples { body, multipart, separator, usual_header }
+import ./helpers/samples { body, hall, multipart, separator, usual_header }
 
 fn at(timestamp: Str) -> Moment { time.parse(timestamp) else panic("that's a timestamp") }
 
@@ -79,4 +81,36 @@ test "a mailbox reads the same whatever size an email says it has" {
   rest = "{text}\n{separator}{usual_header}\nThanks\n\n{separator}{usual_header}\n{body}"
   expect read_all("{separator}{usual_header}Content-Length: {each(0..=rest.size)}\n\n{rest}")
     == read_all("{separator}{usual_header}\n{rest}")
+}
+
+fn dated(date: Str, text: Str) -> Text {
+  "{separator}From: al@example.com\nDate: {date}\n\n{text}\n"
+}
+
+test "the latest email is used, whatever its zone and wherever its date comes from" with scenarios {
+  emails = [
+    dated("14 Dec 2026 12:00:00 -0500", hall(1, 40)),
+    dated("14 Dec 2026 16:00", hall(1, 140)),
+    dated("14 Dec 2026 15:00:00 +0000", hall(2, 140)),
+    dated("14 Dec 2026 10:00:00 -0500", hall(2, 40)),
+    "From al@example.com Wed Dec 16 15:00:00 2026\nFrom: al@example.com\n\n{hall(3, 40)}\n",
+    dated("15 Dec 2026 15:00:00 +0000", hall(3, 140)),
+    dated("soon", hall(3, 140)),
+  ]
+  undated = "email 7 (al@example.com, no date)"
+  expect_report(emails, Report {
+    circuits: [
+      short_hall(1, "email 1 (al@example.com, 2026-12-14 17:00 UTC)"),
+      short_hall(2, label(4)),
+      short_hall(3, label(5, day: 16), unread: undated),
+    ],
+    superseded: [
+      replaced(1, "email 2 (al@example.com, 2026-12-14 16:00 UTC)", by: 1),
+      replaced(2, label(3), by: 4),
+      replaced(3, label(6, day: 15), by: 5),
+    ],
+    unreadable: [
+      refused(undated, "it needs a date, to tell which email is the latest", "Date: soon"),
+    ],
+  })
 }

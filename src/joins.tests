@@ -1,7 +1,9 @@
 import codec
 import server/scenarios
 import ./details { Problem }
-import ./helpers/command { Report, expect_report, label, refused, short_hall }
+import ./helpers/command {
+  Report, expect_report, label, long_hall, long_hall_to_fix, refused, replaced, short_hall,
+}
 import ./helpers/readers { problem_of, read_all, read_one }
 import ./helpers/samples { body, email, hall, multipart, separator, usual_header }
 
@@ -197,6 +199,28 @@ test "an email doesn't vanish after a mailbox that ends in a quote's >" with sce
   expect_report(emails, Report {
     circuits: [short_hall(5, label(2)), short_hall(7, label(3))],
     unreadable: [refused(label(1), joined_reason, "> {separator.trim()}")],
+  })
+}
+
+test "a cut, an undated separator and a join in a run's name are told apart" with scenarios {
+  far_run = "Run: 100 ft, 14 AWG, copper, 6 A, far"
+  emails = [
+    email("{hall(1, 40)}From - the J-box\n\n{far_run}\n"),
+    email(hall(2, 40)),
+    email(hall(2, 140), day: 15).replace(separator, "From al@example.com\n"),
+    email(hall(3, 40)).trim_end(),
+    "{separator}From: al@example.com\n\n{hall(3, 140)}\n",
+  ]
+  joined = "Run: 40 ft, 14 AWG, copper, 8 A, hall{separator.trim()}"
+  expect_report(emails, Report {
+    circuits: [long_hall(2, label(4, day: 15))],
+    to_fix: [long_hall_to_fix(2)],
+    superseded: [replaced(2, label(3), by: 4)],
+    unreadable: [
+      refused(label(1), "the next email may be the rest of it, cut off at a From line"),
+      refused("email 2 (-, no date)", "a Panel: line must come before the runs", far_run),
+      refused(label(5), joined_reason, joined),
+    ],
   })
 }
 

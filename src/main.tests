@@ -1,7 +1,7 @@
 import extra/mbox
 import server/scenarios { CommandResult, run_command, start_command, write_file }
 import ./helpers/command { Report, expect_report, run_on, usual_limit, with_files }
-import ./helpers/samples { circuit_email, email, example_table, hall, price_header }
+import ./helpers/samples { circuit_email, email, example_table, hall, price_header, price_rows }
 
 const example_mailbox: [u8] = embed "../example/foremen.mbox"
 const example_report: [u8] = embed "../example/report.txt"
@@ -73,4 +73,9 @@ test "the labor is checked, and needs --plan" with scenarios {
   )
   result = run_on("", options)
   expect result.exit_code == 2 and result.stdout == "" and result.stderr.contains("--labor")
+}
+
+test "a table that lists a conductor twice is refused" with scenarios {
+  expect run_on(email(hall(1, 40)), table: "{price_header}{price_rows}#12,Cu,2,20,\n")
+    == refusal("table: line 8: 12 AWG copper is listed twice")
 }

@@ -1,5 +1,7 @@
+import server/scenarios
+import ./helpers/command { Refusal, expect_refused }
 import ./helpers/readers { read_run }
-import ./helpers/samples { copper_12 }
+import ./helpers/samples { copper_12, names }
 
 test "a run can be written in several ways" {
   length = each("50 ft", "50ft.", "50.00 Feet", "50'", "50’")
@@ -39,4 +41,18 @@ test "half a run, or two on a line, is refused" {
   expect read_run(
     each("", "50 ft, 12, cu", "50 ft, 12, cu, 6 A, hall Run: 9 ft, 12, cu, 1 A")
   ) fails :wrong_fields
+}
+
+fn bad_run(fields: Str, reason: Str) -> Refusal {
+  Refusal { text: "{names}Run: {fields}\n", line: "Run: {fields}", reason }
+}
+
+test "the report says what's wrong with a run" with scenarios {
+  expect_refused([
+    bad_run("40 ft, 14 AWG, copper", "a run is: length, size, material, load and an optional name"),
+    bad_run("40 ft, 14/2, copper, 8 A", "the size must be like 12 AWG, 1/0 or 250 kcmil"),
+    bad_run("40 ft, 14 AWG, tin, 8 A", "the material must be copper or aluminum"),
+    bad_run("40 ft, 14 AWG, copper, 960 W", "the load must be like 6 A, with up to 3 decimals"),
+    bad_run("40 ft, 14 AWG, aluminum, 8 A", "the table has no conductor of that size and material"),
+  ])
 }

@@ -1,7 +1,7 @@
 // Runs the real main on a simulated machine, and spells out the report that a test expects.
 import server/scenarios { CommandResult, run_command, write_file }
 import ../main
-import ./samples { price_header, price_rows }
+import ./samples { email, price_header, price_rows }
 
 const price_table = price_header + price_rows
 pub const usual_limit = "--volts 120 --max-drop 3"
@@ -78,9 +78,21 @@ pub fn label(number: Int, day: Int = 14, sender: Str = "al") -> Text {
 }
 
 // Returns an item for the list of unreadable emails.
-pub fn refused(email: Str, reason: Str, line: Str? = none) -> Text {
-  if line is some(shown) { "{email}: {reason}\n    > {shown}" } else { "{email}: {reason}" }
+pub fn refused(which: Str, reason: Str, line: Str? = none) -> Text {
+  if line is some(shown) { "{which}: {reason}\n    > {shown}" } else { "{which}: {reason}" }
 }
+
+// Runs the command on an email for each text, and expects each to be refused at that line.
+pub fn expect_refused(cases: [Refusal]) {
+  expect_report(cases.map(case => email(case.text)), Report {
+    unreadable: List.filled_by(
+      cases.size,
+      at => refused(label(at + 1), cases[at].reason, cases[at].line),
+    ),
+  })
+}
+
+pub data Refusal { text: Text, line: Text, reason: Text }
 
 // Returns the report's section on `hall(circuit, 40)`. `unread` is an email that may correct it.
 pub fn short_hall(circuit: Int, from: Str, unread: Str? = none) -> Text {
@@ -103,7 +115,7 @@ pub fn long_hall(circuit: Int, from: Str, unread: Str? = none) -> Text {
 }
 
 fn warning_of(unread: Str?) -> Text {
-  if unread is some(email) { "\n  May be out of date: {email} couldn't be read" } else { "" }
+  if unread is some(which) { "\n  May be out of date: {which} couldn't be read" } else { "" }
 }
 
 pub fn long_hall_to_fix(circuit: Int) -> Text {
@@ -111,6 +123,6 @@ pub fn long_hall_to_fix(circuit: Int) -> Text {
 }
 
 // Returns an item for the list of superseded emails.
-pub fn replaced(circuit: Int, email: Str, by: Int) -> Text {
-  "Panel LP-1, circuit {circuit}: {email}, replaced by email {by}"
+pub fn replaced(circuit: Int, which: Str, by: Int) -> Text {
+  "Panel LP-1, circuit {circuit}: {which}, replaced by email {by}"
 }
