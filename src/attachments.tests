@@ -1,9 +1,9 @@
 import codec
 import server/scenarios
-import ./details { Problem }
 import ./helpers/command { Report, expect_report, label, refused, short_hall }
 import ./helpers/readers { problem_of, read_one }
 import ./helpers/samples { body, email, hall, multipart, separator, usual_header }
+import ./problems { Problem }
 
 const attached_run = "Run: 9 ft, 12, cu, 1 A"
 const attached_reason = "this run is in an attachment, which isn't read"

@@ -1,8 +1,8 @@
 import server/scenarios
-import ./details { CircuitName, circuits_named_in, lines_of }
 import ./helpers/command { run_on }
 import ./helpers/readers { circuit_with, problem_of, read_one, read_text }
 import ./helpers/samples { email, hall, html_email, run_line, usual_header }
+import ./quotes { own_lines }
 
 test "an invisible character doesn't make another circuit" {
   expect read_text("Panel: LP-1\u{200b}\nCircuit: 12\n{run_line}").name.key()
@@ -40,7 +40,7 @@ test "names that differ in a byte are never taken for one circuit" {
 test "the names found in an email grow no faster than the email" {
   (long, short) = each(("Panel", "Circuit"), ("Circuit", "Panel"))
   text = "{long}: {"A".repeat(5000)}\n" + "{short}: 1\n".repeat(500)
-  found = circuits_named_in(lines_of(text))
+  found = circuits_named_in(own_lines(text))
   expect 0 < found.sum(name => name.panel.size + name.circuit.size) <= 30 * text.size
 }
 

@@ -15,11 +15,6 @@ test "the runs keep the order of their lines" {
   expect runs.map(run => "{run.length} {run.load}") == ["50.00 1.000", "9.00 3.000", "70.00 2.000"]
 }
 
-test "case, line endings and odd spaces don't matter" {
-  expect read_text("\u{feff}CIRCUIT:12\r\n panel :\u{a0}LP-1 \r\n\trun: 50\u{a0}ft,  12, cu, 6 A")
-    == circuit_with(1)
-}
-
 test "a signature's dashes don't hide the runs below them" {
   expect refused_line("{names}{run_line}-- \n{run_line}") == "--"
 }

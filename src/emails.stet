@@ -5,9 +5,13 @@ import zone
 import extra/mbox
 import extra/mime
 import html/appearance
+import ./circuit_names { CircuitName }
 import ./conductors { Conductor }
-import ./details { Circuit, CircuitName, Line, Problem }
+import ./details { Circuit }
 import ./joins
+import ./labels { Line }
+import ./problems { Problem }
+import ./quotes
 
 pub data Email { sender: Text, reading: Reading }
 
@@ -95,7 +99,7 @@ fn read_email(message: mbox.Message, may_be_cut: Bool, known: [Conductor]) -> Em
   claim if result.reading is :unreadable(date, about, _) {
     (whole, _) = mime.parse(message.bytes, mime.Limits {})
     date == sent_at(whole.headers, message)
-      and about == details.circuits_named_in(lines_in(whole.body_parts("text/plain")))
+      and about == circuit_names.circuits_named_in(lines_in(whole.body_parts("text/plain")))
   }
 
   (root, damage) = mime.parse(message.bytes, mime.Limits {})
@@ -116,13 +120,13 @@ fn read_email(message: mbox.Message, may_be_cut: Bool, known: [Conductor]) -> Em
     circuit = details.parse_circuit(lines, known)
     :readable(sent else fail date_problem(root.headers), circuit)
   } catch problem {
-    :unreadable(sent, details.circuits_named_in(lines), problem)
+    :unreadable(sent, circuit_names.circuits_named_in(lines), problem)
   }
 
   Email { sender: sender_of(root.headers, message), reading }
 }
 
-fn lines_in(parts: [mime.Part]) -> List<Line> { details.lines_of(parts.map(text_of).join("\n")) }
+fn lines_in(parts: [mime.Part]) -> List<Line> { quotes.own_lines(parts.map(text_of).join("\n")) }
 
 // HTML is read roughly, which is enough to tell what it's about. No circuit is checked from it.
 fn text_of(part: mime.Part) -> Text {
@@ -206,7 +210,7 @@ fn require_no_run_anywhere(email: mime.Part, depth: Int) fails Problem {
 
 fn require_no_run(texts: [mime.Part]) fails Problem {
   for part in texts { _ = undamaged_body(part) }
-  lines = details.lines_of(texts.map(text_of).join("\n").replace("\r", "\n"))
+  lines = quotes.own_lines(texts.map(text_of).join("\n").replace("\r", "\n"))
   if lines.first_where(line => line.kind is :run(_)) is some(line) {
     fail Problem { reason: "this run is in an attachment, which isn't read", line: line.text }
   }

@@ -1,7 +1,7 @@
 // Plans each circuit that needs it, and adds up what the plans cost.
 import big
+import ./circuit_names { CircuitName }
 import ./conductors { Conductor }
-import ./details { CircuitName }
 import ./limits { Limit }
 import ./plans { Outcome, Plan, Pull }
 import ./reviews { Checked }

@@ -1,5 +1,5 @@
 // Decides which email is used for each circuit. An email is known by its position in the file.
-import ./details { CircuitKey }
+import ./circuit_names { CircuitKey }
 
 // What the decision needs to know of a readable email.
 pub data Entry { circuit: CircuitKey, sent: Moment }

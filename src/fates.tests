@@ -1,4 +1,4 @@
-import ./details { CircuitName }
+import ./circuit_names { CircuitName }
 
 fn entry(panel: Str, circuit: Str, hour: u8) -> Entry? {
   Entry { circuit: CircuitName { panel, circuit }.key(), sent: Moment.epoch() + 1h * hour }

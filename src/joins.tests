@@ -1,11 +1,11 @@
 import codec
 import server/scenarios
-import ./details { Problem }
 import ./helpers/command {
   Report, expect_report, label, long_hall, long_hall_to_fix, refused, replaced, short_hall,
 }
 import ./helpers/readers { problem_of, read_all, read_one }
 import ./helpers/samples { body, email, hall, multipart, separator, usual_header }
+import ./problems { Problem }
 
 const joined_reason = "another email may be joined to it on this line"
 

@@ -1,9 +1,10 @@
 import server/scenarios
+import ./circuit_names { CircuitName }
 import ./conductors { Gauge, parse_gauge }
-import ./details { CircuitName, Problem }
 import ./helpers/command { Report, expect_report, label, refused }
 import ./helpers/readers { circuit_with, read_run, read_text, refused_line }
 import ./helpers/samples { circuit_email, email, hall, names, run_line }
+import ./problems { Problem }
 import ./run_lines { may_be_run }
 import ./units { Load }
 

@@ -1,12 +1,14 @@
 import server/scenarios
+import ./circuit_names { circuits_named_in }
 import ./conductors
-import ./details { Problem, circuits_named_in, lines_of }
 import ./drops { Run }
 import ./helpers/command { Report, expect_report, label, long_hall, long_hall_to_fix, refused }
 import ./helpers/readers { circuit_with, problem_in, read_run, read_text }
 import ./helpers/samples { email, hall, names, price_header, round_rows, run_line }
 import ./limits { Limit }
 import ./plans
+import ./problems { Problem }
+import ./quotes { own_lines }
 import ./run_lines { RunError }
 
 // Whether a plan leaves a run of this name alone, though it's undersized.
@@ -128,7 +130,7 @@ test "a line with a stray mark is shown, and its circuit is still named" {
   marked = each("{line} (closed)", "{line}(Closed) (clo\u{ad}sed)")
   text = "Hi\n{names}{run_line}Thanks".replace(line, marked)
   expect problem_in(text) == Problem { reason: misplaced, line: marked }
-  expect circuits_named_in(lines_of(text)) == [circuit_with(1).name]
+  expect circuits_named_in(own_lines(text)) == [circuit_with(1).name]
 }
 
 test "a line that's wrong in another way keeps that reason when it has a mark" {

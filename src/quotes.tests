@@ -1,10 +1,11 @@
 import server/scenarios
-import ./details { Problem, circuits_named_in, lines_of }
+import ./circuit_names { circuits_named_in }
 import ./helpers/command {
   Report, expect_report, label, long_hall, long_hall_to_fix, refused, replaced,
 }
 import ./helpers/readers { circuit_with, read_text, refused_line }
 import ./helpers/samples { email, hall, names, run_line }
+import ./problems { Problem }
 
 test "the email that a reply quotes is left out" {
   quote = each(
@@ -33,14 +34,14 @@ test "a reply reads the same whatever header it quotes" (between: [HeaderLine?; 
 
   header = "{bold}From:{bold} Al\n{middle.join("")}{bold}Subject:{bold} Hall\n"
   own = each("Which room?\n", "{names}{run_line}")
-  expect lines_of("{own}\n{header}\n{names}{run_line}{run_line}") == lines_of(own)
+  expect own_lines("{own}\n{header}\n{names}{run_line}{run_line}") == own_lines(own)
 }
 
 test "a From line that begins no quoted header hides nothing" {
   expect read_text("From: Al\nDate: Monday\n\n{names}{run_line}") == circuit_with(1)
   forward =
     "---------- Forwarded message ---------\nFrom: Al\nDate: Monday\nSubject: Hall\nTo: Pat\n"
-  expect circuits_named_in(lines_of("{forward}\n{names}{run_line}")) == [circuit_with(1).name]
+  expect circuits_named_in(own_lines("{forward}\n{names}{run_line}")) == [circuit_with(1).name]
   below = each("{run_line}Subject: Hall", "Rn: 9 ft\nSubject: Hall")
   expect read_text("{names}{run_line}From: the J-box\n{below}") fails Problem { .. }
 }

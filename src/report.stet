@@ -4,7 +4,7 @@ import printf
 import time
 import unicode
 import ./checks { Finding }
-import ./details { CircuitName }
+import ./circuit_names { CircuitName }
 import ./drops { Drop }
 import ./emails { Email }
 import ./estimates { Fix }

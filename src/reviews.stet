@@ -1,8 +1,8 @@
 // Puts the rules together: what became of each email, and how each circuit did.
 import unicode
 import ./checks { Check }
+import ./circuit_names { CircuitKey, CircuitName }
 import ./conductors { Conductor }
-import ./details { CircuitKey, CircuitName }
 import ./emails { Email }
 import ./fates { Entry, Fate }
 import ./limits { Limit }

@@ -1,8 +1,9 @@
 import server/scenarios
-import ./details { Circuit, Problem }
+import ./details { Circuit }
 import ./drops { Run }
 import ./helpers/command { Report, expect_report, label, refused, short_hall }
 import ./helpers/samples { circuit_email, email, hall }
+import ./problems { Problem }
 import ./units { Length }
 
 const wire = Conductor { gauge: :awg(12), material: :copper, resistance: 2, ampacity: 20 }

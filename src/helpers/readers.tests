@@ -1,7 +1,10 @@
 // Reads a mailbox, an email's text or a run, without running main. The table is just `copper_12`.
-import ../details { Circuit, CircuitName, Problem, lines_of, parse_circuit }
+import ../circuit_names { CircuitName }
+import ../details { Circuit, parse_circuit }
 import ../drops { Run }
 import ../emails { Email, read_mailbox }
+import ../problems { Problem }
+import ../quotes { own_lines }
 import ../run_lines { parse_run }
 import ./samples { copper_12, separator }
 
@@ -20,7 +23,7 @@ pub fn problem_of(email: Email) -> Problem? {
   if email.reading is :unreadable(_, _, problem) { problem } else { none }
 }
 
-pub fn read_text(text: Str) -> Circuit { parse_circuit(lines_of(text), [copper_12]) }
+pub fn read_text(text: Str) -> Circuit { parse_circuit(own_lines(text), [copper_12]) }
 
 // Returns what's read from `names` and this many of `run_line`.
 pub fn circuit_with(run_count: Size) -> Circuit {
