@@ -6,12 +6,25 @@ import ./labels { Line }
 import ./marks { has_mark }
 import ./problems { Problem }
 import ./quotes { casts_doubt, sign_of_earlier_email }
-import ./run_lines { line_may_be_run, may_be_run, parse_run }
+import ./run_lines { RunError, line_may_be_run, may_be_run, parse_run }
 
 pub data Circuit { name: CircuitName, runs: List<Run> }
 
-fn has_stray_mark(line: Line) -> Bool { line.kind is not :run(_) | :quoted and has_mark(line.text) }
-fn problem_on(line: Line, reason: Str) -> Problem { Problem { reason, line: line.text } }
+table LineError  | message: Str {
+  no_details     | "there are no Panel:, Circuit: or Run: lines"
+  earlier_email  | "the details below this line may be from an earlier email"
+  second_name    | "an email gives one panel and one circuit"
+  missing_name   | "the name is missing"
+  undecoded_name | "some of the name couldn't be decoded"
+  run_in_name    | "a run needs a line of its own"
+  no_panel       | "a Panel: line must come before the runs"
+  no_circuit     | "a Circuit: line must come before the runs"
+  no_runs        | "no Run: line follows"
+  among_details  | "this is among the details, but isn't a Panel:, Circuit: or Run: line"
+  lone_load      | "a load must be on its Run: line"
+  unlabeled_run  | "this may be a run, but doesn't begin with Run:"
+  stray_mark     | "(closed) must be in a run's name, on its Run: line"
+}
 
 // Reads one Panel line, one Circuit line and the Run lines after them. Other text may come before
 // and after, unless it's a load, might be a run or has a mark. It fails with any sign that the
@@ -53,83 +66,85 @@ pub fn parse_circuit(lines: [Line], known: [Conductor]) -> Circuit fails Problem
   // there's no sign that the details are an earlier email's.
   claim succeeds
     == (lines.any(line => line.kind is :run(_)) and every at in 0..lines.size {
-      is_acceptable(lines, at, known) and not (casts_doubt(lines, at) or has_stray_mark(lines[at]))
+      is_acceptable(lines, at, known) and not casts_doubt(lines, at)
     })
 
-  no_details = "there are no Panel:, Circuit: or Run: lines"
-  no_runs = "no Run: line follows"
   first = lines.find_where(line => line.is_detail())
-    else fail Problem { reason: no_details, line: lines.first()?.text }
+    else fail Problem { reason: LineError.no_details.message, line: lines.first()?.text }
   last = lines.find_last_where(line => line.is_detail()) else panic("there's a first")
   if sign_of_earlier_email(lines) is some(sign) {
-    fail problem_on(lines[sign], "the details below this line may be from an earlier email")
+    fail Problem { reason: LineError.earlier_email.message, line: lines[sign].text }
   }
 
-  var panel: Text? = none, circuit: Text? = none, runs = List<Run>()
+  var draft = Draft {}
   for at, line in lines {
-    invariant (panel is not none) == any done in 0..at { lines[done].kind is :panel(_) }
-    invariant (circuit is not none) == any done in 0..at { lines[done].kind is :circuit(_) }
+    invariant (draft.panel is not none) == any done in 0..at { lines[done].kind is :panel(_) }
+    invariant (draft.circuit is not none) == any done in 0..at { lines[done].kind is :circuit(_) }
 
-    invariant runs.size == lines[..at].count(earlier => earlier.kind is :run(_))
+    invariant draft.runs.size == lines[..at].count(earlier => earlier.kind is :run(_))
     invariant every done in 0..at {
       if lines[done].kind is :run(fields) {
-        runs.get(lines[..done].count(earlier => earlier.kind is :run(_)))
+        draft.runs.get(lines[..done].count(earlier => earlier.kind is :run(_)))
           == parse_run(fields, known)
       }
     }
 
     // A line that's out of place would have ended the loop.
     invariant every done in 0..at { is_acceptable(lines, done, known) }
-    invariant every done in 0..at { not has_stray_mark(lines[done]) }
 
-    // Naming this line's verdict shows why a failure here is right.
-    prove is_acceptable(lines, at, known) == match line.kind {
-      :panel(name) => panel is none and is_good_name(name)
-      :circuit(name) => circuit is none and is_good_name(name)
-      :run(fields) =>
-        panel is not none and circuit is not none and parse_run(fields, known) succeeds
-      :load => false
-      :quoted => not (first < at < last)
-      :prose => not (first < at < last or line_may_be_run(line.text))
-    }
+    // Naming the line's place shows why a failure here is right.
+    prove (first < at < last) == is_among_details(lines, at)
 
-    match line.kind {
-      :panel(name) => panel = read_name(line, name, earlier: panel)
-      :circuit(name) => circuit = read_name(line, name, earlier: circuit)
-      :run(fields) => {
-        if panel is none {
-          fail problem_on(line, "a Panel: line must come before the runs")
-        }
-
-        if circuit is none {
-          fail problem_on(line, "a Circuit: line must come before the runs")
-        }
-
-        runs.push(parse_run(fields, known) catch e { fail problem_on(line, e.message) })
+    draft.add(line, first < at < last, known) catch e {
+      reason = match e {
+        // A name that no run follows is refused for that, even if it has a mark.
+        LineError(:stray_mark) if at == last and draft.runs.is_empty() => break
+        LineError(error) => error.message
+        RunError(error) => error.message
       }
-      :load | :quoted | :prose if first < at < last => {
-        fail problem_on(
-          line,
-          "this is among the details, but isn't a Panel:, Circuit: or Run: line",
-        )
-      }
-      :load => fail problem_on(line, "a load must be on its Run: line")
-      :prose if line_may_be_run(line.text) => {
-        fail problem_on(line, "this may be a run, but doesn't begin with Run:")
-      }
-      :quoted | :prose => {}
-    }
 
-    // Any other fault in the line is the reason that's given, even one that's only found below.
-    if has_stray_mark(line) {
-      if at == last and runs.is_empty() { fail problem_on(line, no_runs) }
-      fail problem_on(line, "(closed) must be in a run's name, on its Run: line")
+      fail Problem { reason, line: line.text }
     }
   }
 
-  if runs.is_empty() { fail problem_on(lines[last], no_runs) }
+  Draft { panel, circuit, runs } = take draft
+  if runs.is_empty() {
+    fail Problem { reason: LineError.no_runs.message, line: lines[last].text }
+  }
+
   (some(panel_name), some(circuit_name)) = (panel, circuit) else panic("both come before a run")
   Circuit { name: CircuitName { panel: panel_name, circuit: circuit_name }, runs }
+}
+
+// What the lines so far have given.
+data Draft { panel: Text? = none, circuit: Text? = none, runs: List<Run> = [] }
+
+// A stray mark is the last fault that's looked for, so a line with another gets that reason.
+fn Draft.add(edit self, line: Line, is_among_details: Bool, known: [Conductor]) {
+  match line.kind {
+    :panel(name) => @panel = read_name(line, name, earlier: @panel)
+    :circuit(name) => @circuit = read_name(line, name, earlier: @circuit)
+    :run(_) if @panel is none => fail LineError.no_panel
+    :run(_) if @circuit is none => fail LineError.no_circuit
+    :run(fields) => @runs.push(parse_run(fields, known))
+    :load | :quoted | :prose if is_among_details => fail LineError.among_details
+    :load => fail LineError.lone_load
+    :prose if line_may_be_run(line.text) => fail LineError.unlabeled_run
+    :prose if has_mark(line.text) => fail LineError.stray_mark
+    :quoted | :prose => {}
+  }
+}
+
+// Decoding puts this in place of any bad bytes, so it could make two names the same.
+const undecoded = "\u{fffd}"
+
+fn read_name(line: Line, name: Str, earlier: Text?) -> Text {
+  if earlier is not none { fail LineError.second_name }
+  if name.is_empty() { fail LineError.missing_name }
+  if name.contains(undecoded) { fail LineError.undecoded_name }
+  if may_be_run(name) { fail LineError.run_in_name }
+  if has_mark(line.text) { fail LineError.stray_mark }
+  name
 }
 
 spec fn is_acceptable(lines: [Line], at: Int, known: [Conductor]) -> Bool {
@@ -137,35 +152,24 @@ spec fn is_acceptable(lines: [Line], at: Int, known: [Conductor]) -> Bool {
 
   follows_panel = any earlier in 0..at { lines[earlier].kind is :panel(_) }
   follows_circuit = any earlier in 0..at { lines[earlier].kind is :circuit(_) }
-  is_among_details = (any earlier in 0..at { lines[earlier].is_detail() })
-    and any later in at + 1..lines.size { lines[later].is_detail() }
+  is_marked = has_mark(lines[at].text)
   match lines[at].kind {
-    :panel(name) => not follows_panel and is_good_name(name)
-    :circuit(name) => not follows_circuit and is_good_name(name)
+    :panel(name) => not (follows_panel or is_marked) and is_good_name(name)
+    :circuit(name) => not (follows_circuit or is_marked) and is_good_name(name)
     :run(fields) => follows_panel and follows_circuit and parse_run(fields, known) succeeds
     :load => false
-    :quoted => not is_among_details
-    :prose => not (is_among_details or line_may_be_run(lines[at].text))
+    :quoted => not is_among_details(lines, at)
+    :prose => not (is_among_details(lines, at) or is_marked or line_may_be_run(lines[at].text))
   }
+}
+
+spec fn is_among_details(lines: [Line], at: Int) -> Bool {
+  require 0 <= at < lines.size
+
+  (any earlier in 0..at { lines[earlier].is_detail() })
+    and any later in at + 1..lines.size { lines[later].is_detail() }
 }
 
 spec fn is_good_name(name: Str) -> Bool {
   not (name.is_empty() or name.contains(undecoded) or may_be_run(name))
-}
-
-// Decoding puts this in place of any bad bytes, so it could make two names the same.
-const undecoded = "\u{fffd}"
-
-fn read_name(line: Line, name: Str, earlier: Text?) -> Text {
-  if earlier is not none {
-    fail problem_on(line, "an email gives one panel and one circuit")
-  }
-
-  if name.is_empty() { fail problem_on(line, "the name is missing") }
-  if name.contains(undecoded) {
-    fail problem_on(line, "some of the name couldn't be decoded")
-  }
-
-  if may_be_run(name) { fail problem_on(line, "a run needs a line of its own") }
-  name
 }
