@@ -3,7 +3,6 @@ import server/scenarios
 import ./helpers/command { Report, expect_report, label, refused, short_hall }
 import ./helpers/readers { problem_of, read_one }
 import ./helpers/samples { body, email, hall, multipart, separator, usual_header }
-import ./problems { Problem }
 
 const attached_run = "Run: 9 ft, 12, cu, 1 A"
 const attached_reason = "this run is in an attachment, which isn't read"
@@ -159,6 +158,14 @@ test "a run is found in a saved email, however its lines end" {
   )
   kind = each("message/rfc822", "application/octet-stream; name=r.eml")
   expect problem_with(file_part(kind, codec.base64(saved), "base64")) == attached_run_problem()
+}
+
+test "mending CRs finds a run in a text with mixed endings, and keeps a saved email's header whole" {
+  expect problem_with(file_part("text/plain", "Hi\r\nThe rest\r{attached_run}\n"))
+    == attached_run_problem()
+  saved = "Content-Transfer-Encoding: base64\n\n{codec.base64(attached_run)}\n"
+  encoded = codec.base64(saved.replace("\n", each("\r\n", "\r")))
+  expect problem_with(file_part("message/rfc822", encoded, "base64")) == attached_run_problem()
 }
 
 test "damage counts in an attached text or email as it does inline, but not in a photo" (

@@ -1,10 +1,10 @@
 // Reads the emails of a mailbox file: who sent each one, when, and what circuit it gives.
-import html
 import system
 import zone
 import extra/mbox
 import extra/mime
-import html/appearance
+import ./attachments { require_no_attached_run }
+import ./bodies { is_whole_text, require_whole_text }
 import ./circuit_names { CircuitName }
 import ./conductors { Conductor }
 import ./details { Circuit }
@@ -126,110 +126,7 @@ fn read_email(message: mbox.Message, may_be_cut: Bool, known: [Conductor]) -> Em
   Email { sender: sender_of(root.headers, message), reading }
 }
 
-fn lines_in(parts: [mime.Part]) -> List<Line> { quotes.own_lines(parts.map(text_of).join("\n")) }
-
-// HTML is read roughly, which is enough to tell what it's about. No circuit is checked from it.
-fn text_of(part: mime.Part) -> Text {
-  source = part.text_lossy()
-  if part.headers.content_type() != "text/html" { return source }
-  var text = ""
-  for token in html.tokens(source) {
-    match token {
-      :text(piece) => text.add(piece)
-      :start(tag) if breaks_line(tag.name) => text.add("\n")
-      :end(name) if breaks_line(name) => text.add("\n")
-      else => {}
-    }
-  }
-
-  text
-}
-
-// A row's cells stay on one line, since a label and its value may each have their own.
-fn breaks_line(tag: Str) -> Bool {
-  tag == "body" or (appearance.separates_words(tag) and tag is not "td" | "th")
-}
-
-fn is_plain(part: mime.Part) -> Bool { part.headers.content_type() == "text/plain" }
-
-spec fn is_whole_text(parts: [mime.Part], damage: [mime.RecoverableError]) -> Bool {
-  damage.is_empty()
-    and every part in parts { is_plain(part) and part.decoded_body_strict() succeeds }
-}
-
-// Fails if some of the email's text may be missing, since a run could be missing with it.
-fn require_whole_text(parts: [mime.Part], damage: [mime.RecoverableError]) fails Problem {
-  claim succeeds == is_whole_text(parts, damage)
-
-  if damage.first() is some(first) { fail Problem { reason: "{first}" } }
-  for part in parts {
-    if not is_plain(part) {
-      fail Problem { reason: "it has HTML with no plain text version" }
-    }
-
-    _ = undamaged_body(part)
-  }
-}
-
-fn undamaged_body(part: mime.Part) -> List<u8> fails Problem {
-  part.decoded_body_strict() catch e { fail Problem { reason: e.message } }
-}
-
-// Fails with the first Run line in an attached text or email that isn't also one of the email's own
-// `texts`. It also fails if some of one is unseen, being damaged or beyond the parser's limits.
-fn require_no_attached_run(root: mime.Part, texts: [mime.Part], depth: Int = 0) fails Problem {
-  if depth > mime.Limits {}.max_depth {
-    fail Problem { reason: "{mime.RecoverableError.too_deep}" }
-  }
-
-  own = Set.of(texts.map(part => part.start))
-  for part in root.attachments() {
-    if own.has(part.start) { continue }
-    if is_text(part) { require_no_run([part]) }
-    if is_email(part) { require_no_run_in_email(part, depth + 1) }
-  }
-}
-
-fn require_no_run_in_email(part: mime.Part, depth: Int) fails Problem {
-  // It's been parsed already, unless it's encoded or isn't declared to be an email.
-  if part.parts is [parsed] { return require_no_run_anywhere(parsed, depth) }
-  var bytes = undamaged_body(part)
-  if not bytes.has('\n') { bytes = bytes.replace("\r", "\n") }  // The parser needs LFs.
-  (inner, damage) = mime.parse(bytes, mime.Limits {})
-  require_no_run_anywhere(inner, depth)
-  if damage.first_where(kind => kind is :too_deep | :too_many_parts) is some(kind) {
-    fail Problem { reason: "{kind}" }
-  }
-}
-
-fn require_no_run_anywhere(email: mime.Part, depth: Int) fails Problem {
-  texts = email.body_parts("text/plain")
-  require_no_run(texts)
-  require_no_attached_run(email, texts, depth)
-}
-
-fn require_no_run(texts: [mime.Part]) fails Problem {
-  for part in texts { _ = undamaged_body(part) }
-  lines = quotes.own_lines(texts.map(text_of).join("\n").replace("\r", "\n"))
-  if lines.first_where(line => line.kind is :run(_)) is some(line) {
-    fail Problem { reason: "this run is in an attachment, which isn't read", line: line.text }
-  }
-}
-
-// A multipart is only an attachment if its boundary is missing, which leaves its text undivided.
-fn is_text(part: mime.Part) -> Bool {
-  (kind, _) = part.headers.content_type().cut('/')
-  kind is "text" | "multipart" or name_ends_with(part, ".txt")
-}
-
-fn is_email(part: mime.Part) -> Bool {
-  part.headers.content_type() is "message/rfc822" | "message/global" or name_ends_with(part, ".eml")
-}
-
-// Some mail programs attach a text or a saved email as a file of no particular type.
-fn name_ends_with(part: mime.Part, extension: Str) -> Bool {
-  part.headers.file_name() is some(name) and name.lower_ascii().ends_with(extension)
-}
+fn lines_in(parts: [mime.Part]) -> List<Line> { quotes.own_lines(bodies.text_of(parts)) }
 
 fn sender_of(headers: mime.Headers, message: mbox.Message) -> Text {
   senders = mime.parse_mailboxes_lossy(headers.get("from") else [])
