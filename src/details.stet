@@ -3,10 +3,11 @@ import ./circuit_names { CircuitName }
 import ./conductors { Conductor }
 import ./drops { Run }
 import ./labels { Line }
+import ./loose_runs { line_may_be_run, panel_or_circuit_may_hold_run }
 import ./marks { has_mark }
 import ./problems { Problem }
 import ./quotes { casts_doubt, sign_of_earlier_email }
-import ./run_lines { RunError, line_may_be_run, may_be_run, parse_run }
+import ./run_lines { RunError, parse_run }
 
 pub data Circuit { name: CircuitName, runs: List<Run> }
 
@@ -142,7 +143,7 @@ fn read_name(line: Line, name: Str, earlier: Text?) -> Text {
   if earlier is not none { fail LineError.second_name }
   if name.is_empty() { fail LineError.missing_name }
   if name.contains(undecoded) { fail LineError.undecoded_name }
-  if may_be_run(name) { fail LineError.run_in_name }
+  if panel_or_circuit_may_hold_run(name) { fail LineError.run_in_name }
   if has_mark(line.text) { fail LineError.stray_mark }
   name
 }
@@ -171,5 +172,5 @@ spec fn is_among_details(lines: [Line], at: Int) -> Bool {
 }
 
 spec fn is_good_name(name: Str) -> Bool {
-  not (name.is_empty() or name.contains(undecoded) or may_be_run(name))
+  not (name.is_empty() or name.contains(undecoded) or panel_or_circuit_may_hold_run(name))
 }

@@ -1,29 +1,34 @@
 import server/scenarios
 import ./circuit_names { CircuitName }
-import ./conductors { Gauge, parse_gauge }
+import ./conductors { Gauge }
 import ./helpers/command { Report, expect_report, label, refused }
 import ./helpers/readers { circuit_with, read_run, read_text, refused_line }
 import ./helpers/samples { circuit_email, email, hall, names, run_line }
 import ./problems { Problem }
-import ./run_lines { may_be_run }
 import ./units { Load }
 
 test "a run is noticed even without its commas and units" {
-  expect may_be_run(
+  expect panel_or_circuit_may_hold_run(
     each("Rn: 200 14 cu 10 A", "Run 2: 60 m; 14; AL; 10", "PS run: 200 14 10", "a 200-ft leg")
   )
-  expect not may_be_run(
+  expect not panel_or_circuit_may_hold_run(
     each("Here's the home run:", "Fixed run 2: see below", "On 1/4/27 10:00, Al Ruiz wrote:")
   )
 }
 
 test "a run without its label is noticed, and small talk isn't" {
-  expect may_be_run(each("Rn: 50, 12, cu, 6", "plus 40FT more", "then 50’ on", "it's all 14 AWG"))
-  expect not may_be_run(each("", "Thanks, Al", "Suite 12A, 555-0100", "At 9 a.m., Bo wrote:", "7é"))
+  expect panel_or_circuit_may_hold_run(
+    each("Rn: 50, 12, cu, 6", "plus 40FT more", "then 50’ on", "it's all 14 AWG")
+  )
+  expect not panel_or_circuit_may_hold_run(
+    each("", "Thanks, Al", "Suite 12A, 555-0100", "At 9 a.m., Bo wrote:", "7é")
+  )
 }
 
 test "a run with no spaces doesn't pass for a tag" {
-  expect may_be_run(each("200-14-cu-10", "200ft14cu10", "200 14cu10", "14/cu/10"))
+  expect panel_or_circuit_may_hold_run(
+    each("200-14-cu-10", "200ft14cu10", "200 14cu10", "14/cu/10")
+  )
 }
 
 test "a mistyped run is refused wherever it is" {

@@ -1,6 +1,6 @@
 // Tells an email's own lines from those of an earlier email that it quotes or forwards.
 import ./labels { Line, line_for }
-import ./run_lines { line_may_be_run }
+import ./loose_runs { line_may_be_run }
 
 // Returns the lines of an email's text, leaving out any earlier email that Outlook put below it.
 pub fn own_lines(text: Str) -> List<Line> {

@@ -15,6 +15,10 @@ pub type Resistance = OhmsPerKft where it > 0
 pub type Price = DollarsPerFoot where it > 0
 pub type Labor = Dollars where it >= 0, "must be 0 or more"  // For pulling one run again.
 
+// The ways to write feet and amps, in lower case.
+pub const length_units: List<Text> = ["ft", "ft.", "feet", "foot", "'", "’"]
+pub const load_units: List<Text> = ["a", "amp", "amps"]
+
 // A sum of loads, which may be too large for an Amps.
 pub type Milliamps = i128
 
