@@ -7,26 +7,46 @@ import extra/mime
 
 // Returns the first line of a message that another email may be joined to.
 pub fn joined_line(message: [u8]) -> Text? {
-  // No header is looked for below a line that starts by `searched_to`. That's the first line, which
-  // is straight below a separator, or a line in a header that has been found wanting already.
-  var end = 0, searched_to = 0
-  while message[end..].find_bytes("From ") is some(offset) {
-    at = end + offset
-    start = if message[..at].find_last('\n') is some(newline) { newline + 1 } else { 0 }
-    end = at + message[at..].find_or_end('\n')
-    line = message[start..end]
-    if ends_in_separator(line) { return line.trim().utf8_lossy() }
-    if start > searched_to and message[start..at].trim_chars(quote_marks).is_empty() {
-      header = header_at_start(try message[end..].strip_prefix("\n"))
-      if has_from_and_date(header) { return line.trim().utf8_lossy() }
-      searched_to = end + header.size
+  var headers = HeaderSearch {}, position = 0
+  while next_line_with_from(message, position) is some(line) {
+    if ends_in_separator(line.text) or headers.begins_email(line, message) {
+      return line.text.trim().utf8_lossy()
     }
+
+    position = line.end
   }
 
   none
 }
 
-const quote_marks = ascii_set("> \t")
+// A line of a message, without its LF, and where it lies in the message.
+data Line { text: [u8], start: Size, end: Size }
+
+fn next_line_with_from(message: [u8], position: Size) -> Line? {
+  at = position + try message[position..].find_bytes("From ")
+  start = if message[..at].find_last('\n') is some(newline) { newline + 1 } else { 0 }
+  end = at + message[at..].find_or_end('\n')
+  Line { text: message[start..end], start, end }
+}
+
+// `searched_to` is the end of the last header that was found to lack a From or a Date.
+type HeaderSearch { searched_to: Int = 0 }
+
+// Whether the line begins with From, even in a quote, and has an email's header straight below it.
+fn HeaderSearch.begins_email(edit self, line: Line, message: [u8]) -> Bool {
+  // The first line is straight below a separator, so the header below it is the message's own.
+  if line.start == 0 { return false }
+
+  // Part of such a header has no more fields than the whole, and searching it would be quadratic.
+  if line.start < @searched_to { return false }
+  if not line.text[line.text.skip(0, quote_prefix)..].starts_with("From ") { return false }
+  below = message[line.end..].strip_prefix("\n") else return false
+  header = header_at_start(below)
+  @searched_to = line.end + 1 + header.size
+  has_from_and_date(header)
+}
+
+const quote_prefix = ascii_set("> \t")
 
 // Returns the unquoted fields that the text begins with, and the indented lines that continue them.
 // mime.Headers would also take in the lines of prose between them.
@@ -55,7 +75,7 @@ fn has_from_and_date(header: [u8]) -> Bool {
 fn ends_in_separator(line: [u8]) -> Bool {
   at = line.find_last_bytes("From ") else return false
   before = line[..at]
-  is_quoted = before.has('>') and before.trim_chars(quote_marks).is_empty()
+  is_quoted = before.has('>') and before.trim_chars(quote_prefix).is_empty()
   at > 0 and not is_quoted and is_dated_separator(line[at..])
 }
 
