@@ -1,21 +1,21 @@
 // A circuit's name: when two are the same, and which ones an unreadable email gives.
 import unicode
+import ./invisibles { visible_part }
 import ./labels { Line }
 import ./marks { without_marks }
 
 pub data CircuitName { panel: Text, circuit: Text }
 
-// Two names are for the same circuit if their keys are equal, which ignores case.
+// Two names are for the same circuit if their keys are equal, which ignores case and invisible
+// characters.
 pub data CircuitKey { panel: Text, circuit: Text }
 
 pub fn CircuitName.key(self) -> CircuitKey {
   CircuitKey { panel: key_for(@panel), circuit: key_for(@circuit) }
 }
 
-// Text that's pasted can bring characters that nobody sees.
 fn key_for(name: Str) -> Text {
-  if name.is_ascii() { return unicode.name_key(name) }
-  unicode.name_key(unicode.split_where(name, unicode.is_default_ignorable).join(""))
+  if name.is_ascii() { unicode.name_key(name) } else { unicode.name_key(visible_part(name)) }
 }
 
 // Returns the circuits that an email is about, even if the rest of it can't be read. A heading that

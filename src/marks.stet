@@ -1,23 +1,11 @@
 // Finds "(closed)", by which a foreman marks a run that's closed in and can't be pulled again.
-import unicode
+import ./invisibles { visible_part }
 
 pub fn has_mark(text: Str) -> Bool {
   claim if text.is_ascii() { result == text.lower_ascii().contains("(closed)") }
 
-  visible_part(text).lower_ascii().contains("(closed)")
-}
-
-// A mark that's pasted can bring characters that nobody sees.
-fn visible_part(text: Str) -> Text {
-  if text.is_ascii() { return text }
-  var visible = ""
-  for c in text.chars {
-    invariant visible.size + _rest.size <= text.size
-
-    if not unicode.is_default_ignorable(c) { visible.push_char(c) }
-  }
-
-  visible
+  lower = if text.is_ascii() { text.lower_ascii() } else { visible_part(text).lower_ascii() }
+  lower.contains("(closed)")
 }
 
 // Returns a name as it would have been written without its marks and the spaces that they needed.
