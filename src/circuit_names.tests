@@ -44,7 +44,7 @@ test "the names found in an email grow no faster than the email" {
   expect 0 < found.sum(name => name.panel.size + name.circuit.size) <= 30 * text.size
 }
 
-test "a correction is noted even if it's an email's second circuit, or HTML" with scenarios {
+test "a correction is warned of even if it's an email's second circuit, or HTML" with scenarios {
   run = "Run: 900 ft, 12, cu, 1 A"
   correction = each(
     email("Panel: LP-1\nCircuit: 2\n{run}\nCircuit: 1\n{run}"),
@@ -56,8 +56,10 @@ test "a correction is noted even if it's an email's second circuit, or HTML" wit
 type Digit = Int where 1 <= it <= 3
 data Named { panel: Digit, circuit: Digit, is_panel_first: Bool, has_run: Bool }
 
-test "an unreadable email marks just the circuits that it names" (named: List<Named>, is_html: Bool)
-    with scenarios {
+test "an unreadable email warns of just the circuits that it names" (
+  named: List<Named>,
+  is_html: Bool,
+) with scenarios {
   run = "Run: 9 ft, 12, cu, 1 A"
   blocks = named.map(each => {
     var lines: List<Text> = ["Panel: {each.panel}", "Circuit: {each.circuit}"]

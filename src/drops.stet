@@ -3,7 +3,7 @@ import big
 import ./conductors { Conductor }
 import ./units { Amps, Feet, Length, Load, Milliamps, OhmsPerKft }
 
-// A run of wire, and the load at its far end. `name` says what that load is, and may be empty.
+// A run of wire, and the load at its far end. The run's name says what it feeds, or is empty.
 pub data Run { length: Length, conductor: Conductor, load: Load, name: Text = "" }
 
 // A drop is counted in units of 10^-14 V, which is what a thousandth of an amp loses in a hundredth

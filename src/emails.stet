@@ -68,7 +68,7 @@ pub fn read_mailbox<E>(
 }
 
 // Some mail programs don't escape a line of text such as "From - the J-box", which then divides the
-// mailbox. What follows it has none of the marks of an email.
+// mailbox. What follows it has none of the signs of an email.
 fn may_be_the_rest(following: mbox.Message?) -> Bool {
   message = following else return false
   if message.received_at is not none { return false }
@@ -95,7 +95,7 @@ fn read_email(message: mbox.Message, may_be_cut: Bool, known: [Conductor]) -> Em
       and given == details.parse_circuit(lines_in(whole.body_parts("text/plain")), known)
   }
 
-  // An unreadable email keeps its date and its circuits, which the out-of-date mark relies on.
+  // An unreadable email keeps its date and its circuits, which the out-of-date warning relies on.
   claim if result.reading is :unreadable(date, about, _) {
     (whole, _) = mime.parse(message.bytes, mime.Limits {})
     date == sent_at(whole.headers, message)

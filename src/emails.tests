@@ -15,7 +15,7 @@ test "each message gives one email, in order" {
   expect read_all(body) fails mbox.FormatError {}
 }
 
-test "an email that's marked as deleted still counts" {
+test "an email that's flagged as deleted still counts" {
   expect read_one("X-Status: D\n{usual_header}\n{body}") == read_one("{usual_header}\n{body}")
 }
 

@@ -56,7 +56,7 @@ test "a circuit of over 40 runs that's sound isn't mentioned" with scenarios {
   expect result.exit_code == 0 and result.stdout.contains("\nPlans\n  none\n")
 }
 
-test "a circuit with no plan is marked if it may be out of date" with scenarios {
+test "a circuit with no plan has a warning if it may be out of date" with scenarios {
   mailbox = circuit_email(1, ["900 ft, 10, cu, 24 A"]) + circuit_email(1, ["?"], day: 15)
   expect run_on(mailbox, "--plan").stdout
     .contains("circuit 1: no plan, since no priced wire is enough, may be out of date\n")

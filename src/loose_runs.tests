@@ -75,7 +75,7 @@ test "a panel may be named 2AL1" {
   expect read_text("Panel: 2AL1\nCircuit: 12\n{run_line}").name.panel == "2AL1"
 }
 
-test "a tag from a drawing can name a panel, a circuit or a load" {
+test "a tag from a drawing can name a panel, a circuit or a run" {
   parts = [each("", "2", "LP-10"), each("AL", "CU", "L", "HA", "EM"), each("1", "12B")]
   tag = parts.filter(part => not part.is_empty()).join(each("", "-"))
   circuit = read_text("Panel: {tag}\nCircuit: {tag}\nRun: 50 ft, 12, cu, 6 A, {tag}")

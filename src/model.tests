@@ -57,7 +57,7 @@ fn Leg.name(self) -> Text {
   if @is_named { "8 ft lights {@remark.text}" } else { @remark.text }
 }
 
-fn unmarked(legs: [Leg]) -> List<Leg> { legs.map(leg => Leg { ..leg, remark: :nothing }) }
+fn as_if_open(legs: [Leg]) -> List<Leg> { legs.map(leg => Leg { ..leg, remark: :nothing }) }
 
 // What comes before the details. The last two may begin an earlier email, so it's unreadable.
 table Opening   | text: Str {
@@ -368,22 +368,22 @@ fn expected_plans(notes: [Note], allowed: Allowed, labor: Int) -> Text {
   var lines = List<Text>(), pulls = List<Leg>(), incomplete = ""
   for note in used_in_order(notes).map(used => notes[used]) {
     if is_sound(note.legs, allowed) { continue }
-    mark = if unread_correction(notes, note) is none { "" } else { ", may be out of date" }
+    warning = if unread_correction(notes, note) is none { "" } else { ", may be out of date" }
     way = best_rewiring(note.legs, allowed, labor) else {
-      reason = if best_rewiring(unmarked(note.legs), allowed, labor) is none {
+      reason = if best_rewiring(as_if_open(note.legs), allowed, labor) is none {
         "no priced wire is enough"
       } else {
         "a closed run would have to be pulled"
       }
 
-      lines.push("{title(note)} no plan, since {reason}{mark}")
+      lines.push("{title(note)} no plan, since {reason}{warning}")
       incomplete = " (incomplete)"
       continue
     }
 
     left = drop_at(way, way.size - 1)
     cost = dollars(cents_for(pulled(note.legs, way), labor))
-    lines.push("{title(note)} {cost}, leaving {volts(left)} ({allowed.percent(left)}){mark}")
+    lines.push("{title(note)} {cost}, leaving {volts(left)} ({allowed.percent(left)}){warning}")
     for at, leg in way {
       if leg == note.legs[at] { continue }
       change = "{note.legs[at].wire.size} to {leg.wire.size} {leg.wire.material}"
@@ -458,7 +458,7 @@ fn for_planning(notes: [Note]) -> List<Note> {
   notes.map(note => Note {
     ..note,
     opening: :nothing,
-    legs: if has_marks { note.legs.first_items(5) } else { unmarked(note.legs.first_items(5)) },
+    legs: if has_marks { note.legs.first_items(5) } else { as_if_open(note.legs.first_items(5)) },
     ending: if note.ending is :bad_run { :bad_run } else { :nothing },
   })
 }
@@ -477,7 +477,7 @@ test "the plans at 3% of 120 V match the model" (notes: List<Note>, labor: u16) 
 test "a circuit that's rewired as its plan says is sound" (note: Note, first: Leg, labor: u16)
     with scenarios {
   var sent = Note { ..note, opening: :nothing, legs: [first] + note.legs, ending: :nothing }
-  if each(false, true) { sent.legs = unmarked(sent.legs) }
+  if each(false, true) { sent.legs = as_if_open(sent.legs) }
   command = "mail --table table --volts 120 --max-drop 3 --plan --labor {figure(labor, 2)}"
   scenarios.run(main.main, autostart: false, () => {
     write_file("table", table_file())

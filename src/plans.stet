@@ -118,7 +118,7 @@ pub fn plan(runs: [Run], known: [Conductor], limit: Limit, labor: Labor) -> Outc
 
   // With no plan, a closed run is blamed exactly when there would be one without the marks.
   claim if result is :needs_closed_run | :no_wire_is_enough {
-    (result is :needs_closed_run) == can_be_fixed(runs.map(unmarked), known, limit, labor)
+    (result is :needs_closed_run) == can_be_fixed(runs.map(as_if_open), known, limit, labor)
   }
 
   claim if result is :needs_closed_run { runs.any(is_closed) }
@@ -131,7 +131,7 @@ pub fn plan(runs: [Run], known: [Conductor], limit: Limit, labor: Labor) -> Outc
   proof all_are_on_the_menus(menus, choices, runs, known, limit, labor, max_drop)
 
   picks = search.cheapest(menus, max_drop) else {
-    is_blocked = runs.any(is_closed) and has_plan(runs.map(unmarked), known, limit, labor)
+    is_blocked = runs.any(is_closed) and has_plan(runs.map(as_if_open), known, limit, labor)
     return if is_blocked { :needs_closed_run } else { :no_wire_is_enough }
   }
 
@@ -149,7 +149,8 @@ pub fn plan(runs: [Run], known: [Conductor], limit: Limit, labor: Labor) -> Outc
   })
 }
 
-fn unmarked(run: Run) -> Run {
+// A plan needs nothing else from a run's name, so a closed run's is simply blanked.
+fn as_if_open(run: Run) -> Run {
   claim not is_closed(result) and result == Run { ..run, name: result.name }
 
   if is_closed(run) { Run { ..run, name: "" } } else { run }

@@ -149,8 +149,8 @@ fn plan_lines(fix: Fix, limit: Limit) -> List<Text> {
     :needs_closed_run => "no plan, since a closed run would have to be pulled"
   }
 
-  mark = if fix.may_be_out_of_date { ", may be out of date" } else { "" }
-  var lines: List<Text> = ["{circuit_text(fix.name)}: {summary}{mark}"]
+  warning = if fix.may_be_out_of_date { ", may be out of date" } else { "" }
+  var lines: List<Text> = ["{circuit_text(fix.name)}: {summary}{warning}"]
   if fix.outcome is :planned(plan) { lines.append(pull_lines(plan)) }
   lines
 }
@@ -171,14 +171,14 @@ fn cost_lines(fixes: [Fix]) -> List<Text> {
   proved require every fix in fixes { estimates.adds_up(fix) }
 
   bill = estimates.bill_for(fixes)
-  mark = if estimates.is_complete(fixes) { "" } else { " (incomplete)" }
+  incomplete = if estimates.is_complete(fixes) { "" } else { " (incomplete)" }
   var lines = bill.purchases.map(each => {
     feet = tidy(with_point(each.length, 2))
     "{each.wire.gauge} {each.wire.material.name}: {feet} ft, {dollars_text(each.cost)}"
   })
 
   lines.push("Labor: {dollars_text(bill.labor)}")
-  lines.push("Total: {dollars_text(bill.total)}{mark}")
+  lines.push("Total: {dollars_text(bill.total)}{incomplete}")
   lines
 }
 

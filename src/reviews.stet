@@ -41,8 +41,8 @@ pub fn review(mail: [Email], known: [Conductor], limit: Limit) -> Review {
     }
   }
 
-  // A circuit is marked as possibly out of date exactly when an unreadable email may correct it.
-  claim every checked in result.circuits { is_marked_rightly(checked, mail) }
+  // A circuit gets the out-of-date warning exactly when an unreadable email may correct it.
+  claim every checked in result.circuits { is_warned_rightly(checked, mail) }
 
   // All is well only if no email was unreadable, no point is over and no wire is overloaded.
   claim result.needs_attention() == any at, email in mail {
@@ -65,7 +65,7 @@ pub fn review(mail: [Email], known: [Conductor], limit: Limit) -> Review {
         and checked.check.has_fault() == checks.has_fault(circuit.runs, limit)
     }
 
-    invariant every checked in circuits { is_marked_rightly(checked, mail) }
+    invariant every checked in circuits { is_warned_rightly(checked, mail) }
     invariant every i in 0..circuits.size {
       every j in 0..i { circuits[i].name.key() != circuits[j].name.key() }
     }
@@ -107,7 +107,7 @@ spec fn has_right_figures(
     and checks.is_check_of(checked.check, circuit.runs, known, limit)
 }
 
-spec fn is_marked_rightly(checked: Checked, mail: [Email]) -> Bool {
+spec fn is_warned_rightly(checked: Checked, mail: [Email]) -> Bool {
   checked.email < mail.size
     and mail[checked.email].reading is :readable(sent, _)
     and is_correction(checked.unread_correction, checked.name, sent, mail)
