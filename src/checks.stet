@@ -28,7 +28,8 @@ pub spec fn has_fault(runs: [Run], limit: Limit) -> Bool {
   }
 }
 
-// Whether every figure in a check is the right one for these runs.
+// Whether every figure in a check is the right one for these runs. The points over the limit are
+// exactly those from `first_over` on.
 pub spec fn is_check_of(checked: Check, runs: [Run], known: [Conductor], limit: Limit) -> Bool {
   checked.findings.size == runs.size and every at in 0..runs.size {
     is_finding_at(checked.findings[at], runs, at, known)
@@ -36,6 +37,7 @@ pub spec fn is_check_of(checked: Check, runs: [Run], known: [Conductor], limit: 
   }
 }
 
+// A wire that would be overloaded is always flagged, and the one suggested never would be.
 spec fn is_finding_at(finding: Finding, runs: [Run], at: Int, known: [Conductor]) -> Bool {
   require 0 <= at < runs.size
 
@@ -49,36 +51,16 @@ spec fn is_finding_at(finding: Finding, runs: [Run], at: Int, known: [Conductor]
 
 pub fn check(runs: [Run], known: [Conductor], limit: Limit) -> Check {
   claim is_check_of(result, runs, known, limit)
+
+  // The methods that sum a check up give the right answers too.
   claim result.needs_fixing() == any at in 0..runs.size { is_over_at(runs, at, limit) }
   claim result.has_fault() == has_fault(runs, limit)
   claim result.runs() == runs
-  claim result.findings.size == runs.size
-  claim every at, finding in result.findings {
-    finding.run == runs[at]
-      and finding.point.current == drops.current_in(runs, at)
-      and finding.point.drop.value() == drops.drop_after(runs, at + 1)
-  }
 
+  // is_check_of would allow either of two conductors that have the same size and material.
   claim every at, finding in result.findings {
     finding.smallest
       == conductors.smallest_for(known, runs[at].conductor.material, finding.point.current)
-  }
-
-  // The points over the limit are exactly those from `first_over` on.
-  claim every at in 0..runs.size {
-    is_over_at(runs, at, limit) == (result.first_over is some(first) and first <= at)
-  }
-
-  // A wire that would be overloaded is always flagged, and the one suggested never would be.
-  claim every at, finding in result.findings {
-    finding.is_undersized == (drops.current_in(runs, at) > runs[at].conductor.ampacity.units)
-  }
-
-  claim every at, finding in result.findings {
-    if finding.smallest is some(suggested) {
-      suggested.ampacity.units >= drops.current_in(runs, at)
-        and suggested.material == runs[at].conductor.material
-    }
   }
 
   points = drops.points_along(runs)

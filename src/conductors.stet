@@ -79,19 +79,7 @@ pub fn Conductor.carries(self, current: Milliamps) -> Bool { current <= @ampacit
 
 // Returns the thinnest conductor of this material that carries the current, or none if none does.
 pub fn smallest_for(conductors: [Conductor], material: Material, current: Milliamps) -> Conductor? {
-  claim (result is none)
-    == every each in conductors { each.material != material or each.ampacity.units < current }
-  claim if result is some(chosen) {
-    conductors.has(chosen) and chosen.material == material and chosen.ampacity.units >= current
-  }
-
-  claim if result is some(chosen) {
-    every each in conductors {
-      if each.material == material and is_thinner(each.gauge, chosen.gauge) {
-        each.ampacity.units < current
-      }
-    }
-  }
+  claim is_smallest(result, conductors, material, current)
 
   conductors
     .filter(each => each.material == material and each.carries(current))
