@@ -184,7 +184,7 @@ even without its marks, or else if a closed run would have to be pulled. The tot
   uuencoded files, unless their names end in .txt or .eml.
 - A circuit is checked from its first runs if the file was cut off partway through a plain email. It
   can be the same if the text has a line like `From - the J-box` with a `Date:` line under it.
-- `(closed in)`, `( closed )` and "closed office" are no marks, and one in the subject or an
+- `(closed in)`, `( closed )` and "closed office" aren't marks. A mark in the subject or an
   attachment is missed.
 
 **Old details can still undo a correction.**

@@ -71,8 +71,6 @@ pub fn review(mail: [Email], known: [Conductor], limit: Limit) -> Review {
     }
 
     if decided[at] is :used and email.reading is :readable(sent, circuit) {
-      prove is_correction(correction_to(circuit.name, sent, unread), circuit.name, sent, mail)
-
       circuits.push(Checked {
         name: circuit.name,
         email: at,
